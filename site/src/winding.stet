@@ -1,0 +1,89 @@
+// An exact count of the times that something has gone round an axis, such as a chain round the bar.
+// It's kept in whole numbers, so no amount of swinging can make it drift.
+
+// Angles are in thousandths of a degree.
+pub const full_turn = 360_000
+pub const half_turn = 180_000
+pub const quarter_turn = 90_000
+
+const places_per_meter = 100_000.0
+const farthest = 10_000_000
+
+pub type Offset = Int where -farthest <= it <= farthest
+
+// A point as it's seen along the axis, which is at (0, 0).
+pub data Place { ahead: Offset, above: Offset }
+
+pub fn Place.of(ahead: F64, above: F64) -> Place {
+  Place { ahead: to_offset(ahead), above: to_offset(above) }
+}
+
+fn to_offset(meters: F64) -> Offset {
+  (meters * places_per_meter).round().to_int_clamped(-farthest, farthest)
+}
+
+// The angle from straight down, which is positive ahead of the axis.
+pub fn Place.bearing(self) -> Int {
+  claim -half_turn <= result <= half_turn
+  claim if @above <= 0 { -quarter_turn <= result <= quarter_turn }
+
+  degrees = F64(@ahead.abs()).atan2(F64(-@above)).to_degrees()
+  most = if @above <= 0 { quarter_turn } else { half_turn }
+  size = (degrees * 1000.0).round().to_int_clamped(0, most)
+  if @ahead > 0 { size } else { -size }
+}
+
+// Whether the straight line from a place that's ahead of the axis to one that isn't goes above it.
+// The sum is the line's height at the axis, multiplied by the distance that it covers.
+spec fn goes_over(front: Place, back: Place) -> Bool {
+  front.ahead > 0
+    and back.ahead <= 0
+    and front.above * (front.ahead - back.ahead) + (back.above - front.above) * front.ahead > 0
+}
+
+// This is 1 for a move that passes over the axis from ahead, -1 from behind, and otherwise 0.
+pub fn crossing(from: Place, to: Place) -> Int {
+  claim result == if goes_over(from, to) { 1 } else if goes_over(to, from) { -1 } else { 0 }
+
+  sweep = from.ahead * to.above - from.above * to.ahead
+  if from.ahead > 0 and to.ahead <= 0 and sweep > 0 { return 1 }
+  if from.ahead <= 0 and to.ahead > 0 and sweep < 0 { return -1 }
+  0
+}
+
+// Only `follow` can change the count, since other files can't write it.
+pub type Winding { pub readonly turns: Int, pub readonly place: Place }
+
+pub fn Winding.new() -> Winding {
+  claim result.turns == 0
+
+  Winding { turns: 0, place: Place { ahead: 0, above: -1 } }
+}
+
+// The whole angle that it has gone through, from straight down.
+pub fn Winding.angle(self) -> Int { @turns * full_turn + @place.bearing() }
+
+// Moves in a straight line to a new place. A chain that `is_past_end` leans out beyond the free end
+// of the bar, and so misses it, unless it's already wrapped and held there by its own coil.
+pub fn Winding.follow(edit self, to: Place, is_past_end: Bool = false) {
+  spec misses = is_past_end and old @turns == 0
+  claim @place == to
+  claim @turns == old @turns + (if misses { 0 } else { crossing(old @place, to) })
+
+  // Swinging underneath never counts, and nor does rising on one side and falling back.
+  claim if old @place.above <= 0 and to.above <= 0 { @turns == old @turns }
+  claim if (old @place.ahead > 0) == (to.ahead > 0) { @turns == old @turns }
+
+  // A pass over the top is never lost, and never counted twice.
+  claim if not misses and old @place.above > 0 and to.above > 0 {
+    @turns - old @turns == Int(old @place.ahead > 0) - Int(to.ahead > 0)
+  }
+
+  if not is_past_end or @turns != 0 { @turns += crossing(@place, to) }
+  @place = to
+}
+
+// However often something wavers over the top, going back takes off just what going there put on.
+pub proof fn going_back_undoes_a_move(from: Place, to: Place) {
+  claim crossing(from, to) + crossing(to, from) == 0
+}

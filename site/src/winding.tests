@@ -1,0 +1,51 @@
+// A place on a circle round the axis, by its angle from straight down.
+pub fn place_at(degrees: Int) -> Place {
+  radians = F64(degrees).to_radians()
+  Place.of(radians.sin(), -radians.cos())
+}
+
+// Goes round the axis a degree at a time, through each of these angles.
+fn wound_through(stops: [Int], is_past_end: Bool = false) -> Winding {
+  var winding = Winding(), degrees = 0
+  for stop in stops {
+    while degrees != stop {
+      degrees += (stop - degrees).clamp(-1, 1)
+      winding.follow(place_at(degrees), is_past_end: is_past_end)
+    }
+  }
+
+  winding
+}
+
+expect wound_through([179, 0]).turns == 0
+expect wound_through([181]).turns == 1
+expect wound_through([-181]).turns == -1
+expect wound_through([181, 179, 181, 179, 0]).turns == 0
+expect wound_through([1080]).turns == 3
+expect wound_through([1080, -360]).turns == -1
+expect wound_through([400]).angle() == 400_000
+
+test "a chain that goes round the end of the bar isn't wrapped" {
+  expect wound_through([720], is_past_end: true).turns == 0
+}
+
+test "a wrapped chain can't slip off the end, but does unwind there" {
+  var winding = wound_through([500])
+  winding.follow(place_at(550), is_past_end: true)
+  expect winding.turns == 2
+  winding.follow(place_at(500), is_past_end: true)
+  expect winding.turns == 1
+}
+
+test "a line through the axis itself doesn't pass over it" {
+  expect crossing(Place { ahead: 5, above: 5 }, Place { ahead: -5, above: -5 }) == 0
+}
+
+test "the angle is the sum of the moves, whatever their sizes" (moves: List<i8>) {
+  var winding = Winding(), degrees = 0
+  for move in moves {
+    degrees += move
+    winding.follow(place_at(degrees))
+    expect (winding.angle() - degrees * 1000).abs() <= 1
+  }
+}
