@@ -1,0 +1,128 @@
+// The swing's motion, a small step at a time.
+import ./chains { Chains, Side }
+import ./contacts
+import ./frame { Vector, across, limited }
+import ./rigging { Rigging }
+import ./seat { Limit, Seat }
+
+pub const step_seconds = 1.0 / 480.0
+pub const gravity = 9.8
+
+// These keep a step's move shorter than the bar is thick, and its turn far below half a turn.
+pub const top_speed = 16.0
+const top_spin = 45.0
+
+// A chain gives by no more than this, in meters.
+const most_stretch = 0.01
+const reeling_stride = 0.005
+const reeling_tries = 40
+
+// The share of its speed that the seat loses each second, and more for each meter that it flies.
+const drag = 0.09
+const air_drag = 0.017
+
+// Links knock against the bar as they're wound on, which takes this share for each radian.
+const wrapping_drag = 0.03
+const spin_drag = 0.1
+const rocking_drag = 5.0
+
+// How fast the seat struck the end of a chain, or something solid, in meters a second.
+pub data Impacts { jerk: F64 = 0.0, knock: F64 = 0.0 }
+
+pub data Swing { seat: Seat = Seat {}, chains: Chains = Chains {} }
+
+pub fn Swing.rigging(self) -> Rigging { Rigging(@chains, @seat) }
+
+// How much of a chain is loose, in meters.
+pub fn Swing.slack(self, side: Side) -> F64 { @rigging().slack(@chains, @seat.hook(side), side) }
+
+pub fn Swing.is_within_reach(self) -> Bool {
+  @slack(:left) >= -most_stretch and @slack(:right) >= -most_stretch
+}
+
+// How fast the chains are twisting, in radians a second.
+pub fn Swing.twist_speed(self) -> F64 { @seat.spin().dot(@rigging().spine) }
+
+pub fn Swing.step(edit self) -> Impacts {
+  claim if (old self).is_within_reach() { @is_within_reach() }
+
+  impacts = @feel_forces()
+  var seat = copy @seat
+  seat.coast(step_seconds)
+  if @moved_to(seat) is some(next) {
+    self = next
+    return impacts
+  }
+
+  // The chains have run out, so the seat is snagged where it was.
+  @seat.velocity = frame.zero
+  @seat.angular_momentum = frame.zero
+  impacts
+}
+
+// Changes the seat's speed and spin, but not yet its place.
+fn Swing.feel_forces(edit self) -> Impacts {
+  claim @chains == old @chains
+  claim identical(@seat.position, old @seat.position)
+    and identical(@seat.rotation, old @seat.rotation)
+
+  rigging = @rigging()
+  @seat.velocity -= frame.upward * (gravity * step_seconds)
+  @slow_down(rigging)
+
+  tethers = Side.all.map(side => rigging.limit(@chains, @seat, side))
+  solids = contacts.limits(@seat)
+  impacts = Impacts { jerk: @hardest(tethers), knock: @hardest(solids) }
+  @seat.obey(tethers + solids, step_seconds)
+  @seat.velocity = limited(@seat.velocity, top_speed)
+  @seat.set_spin(limited(@seat.spin(), top_spin))
+  impacts
+}
+
+fn Swing.hardest(self, limits: [Limit]) -> F64 {
+  limits.map(limit => @seat.impact(limit, step_seconds)).max() else 0.0
+}
+
+// The swing with its seat in a new place, or none if the chains can't reach. The solver takes each
+// limit to be flat for the length of a step, which is false where a hook darts past the end of the
+// bar. So a seat that has gone too far is reeled in, if nothing's in its way.
+fn Swing.moved_to(self, take seat: Seat) -> Swing? {
+  claim if result is some(next) { next.is_within_reach() }
+
+  for _ in 0..reeling_tries {
+    var next = Swing { seat, chains: @chains }
+    next.count_turns()
+    if next.is_within_reach() { return next }
+    seat.position -= next.rigging().spine * reeling_stride
+    if contacts.is_buried(seat) { return none }
+  }
+
+  none
+}
+
+fn Swing.count_turns(edit self) {
+  for side in Side.all {
+    hook = @seat.hook(side)
+    @chains.follow(side, frame.place_of(hook), frame.leans_past_end(side, hook))
+  }
+
+  @chains.twist.follow(@rigging().twist_place())
+}
+
+// The spin at which the seat would keep the same face toward the bar.
+pub fn Swing.orbit_spin(self, rigging: Rigging) -> Vector {
+  arm = @seat.position - rigging.top
+  arm.cross(@seat.velocity) / max(arm.length_squared(), 0.04)
+}
+
+fn Swing.slow_down(edit self, rigging: Rigging) {
+  orbit = @orbit_spin(rigging)
+  is_coiled = Side.all.any(side => @chains.lengths(side).wrapped > 0)
+  coil_drag = if is_coiled { wrapping_drag * orbit.x.abs() } else { 0.0 }
+  @seat.velocity *= 1.0 - (drag + air_drag * @seat.velocity.length() + coil_drag) * step_seconds
+
+  // The hooks rub when the seat rocks in them, but it twists almost freely.
+  spin = @seat.spin()
+  rocking = across(spin - orbit, rigging.spine)
+  @seat.set_spin(spin - (spin * spin_drag + rocking * rocking_drag) * step_seconds)
+}

@@ -1,0 +1,140 @@
+import vectors { vec3 }
+
+// Runs the swing, and returns the hardest impacts that it had.
+pub fn run(edit swing: Swing, seconds: F64) -> ignorable Impacts {
+  var hardest = Impacts {}
+  for _ in 0..(seconds / step_seconds).to_int_clamped() {
+    impacts = swing.step()
+    hardest = Impacts {
+      jerk: max(hardest.jerk, impacts.jerk),
+      knock: max(hardest.knock, impacts.knock),
+    }
+  }
+
+  hardest
+}
+
+pub fn wraps(swing: Swing) -> (Int, Int) { (swing.chains.left.turns, swing.chains.right.turns) }
+
+pub fn launched(speed: F64) -> Swing {
+  var swing = Swing { seat: Seat { velocity: frame.forward * speed } }
+  swing.seat.set_spin(swing.orbit_spin(swing.rigging()))
+  swing
+}
+
+fn wraps_after(speed: F64) -> (Int, Int) {
+  var swing = launched(speed)
+  run(edit swing, 8.0)
+  wraps(swing)
+}
+
+expect wraps_after(6.0) == (0, 0)
+expect wraps_after(10.5) == (1, 1)
+expect wraps_after(-10.5) == (-1, -1)
+expect wraps_after(14.0) == (2, 2)
+
+test "a swing that's left alone hangs still" {
+  var swing = Swing {}
+  run(edit swing, 5.0)
+  expect (swing.seat.position - Seat {}.position).length() < 1e-6
+}
+
+// The seat hangs 1.95 m from the bolts, so a swing there and back takes 2π√(1.95 / 9.8) = 2.80 s.
+test "a gentle swing keeps a pendulum's time" {
+  var swing = launched(0.5)
+  run(edit swing, 2.77)
+  expect swing.seat.position.z > 0.0
+  run(edit swing, 0.06)
+  expect swing.seat.position.z < 0.0
+}
+
+test "a weak throw goes slack and crashes back" {
+  var swing = launched(8.2)
+  run(edit swing, 1.1)
+  expect swing.slack(:left) > 0.2 and swing.slack(:right) > 0.2
+  expect run(edit swing, 2.0).jerk > 4.0
+  expect wraps(swing) == (0, 0)
+}
+
+// Three quarters of a turn is 27 cm of chain, and it then leaves the bar 5.7 cm higher up.
+test "after a wrap the seat comes to rest higher" {
+  var swing = launched(10.5)
+  run(edit swing, 120.0)
+  expect (swing.seat.position.y - Seat {}.position.y).is_near(0.327, 0.005)
+}
+
+test "twisted chains lift the seat, and spin it one way and then the other" {
+  var swing = Swing {}
+  swing.seat.set_spin(frame.upward * -18.0)
+  run(edit swing, 4.0)
+  expect swing.chains.twist.turns == 5
+  expect swing.seat.position.y - Seat {}.position.y > 0.35
+  run(edit swing, 7.0)
+  expect swing.chains.twist.turns == -3
+  run(edit swing, 120.0)
+  expect swing.chains.lengths(:left).hanging == chains.chain_length
+  expect (swing.seat.position.y - Seat {}.position.y).abs() < 0.001
+}
+
+// A blow in any direction, up to the fastest that the seat can go, and then a wait.
+data Blow { velocity: (i8, i8, i8), spin: (i8, i8, i8), wait: u8 }
+
+fn strike(edit swing: Swing, blow: Blow) {
+  swing.seat.velocity = limited(to_vector(blow.velocity) / 8.0, top_speed)
+  swing.seat.set_spin(to_vector(blow.spin) / 6.0)
+}
+
+fn to_vector(parts: (i8, i8, i8)) -> Vector { vec3(F64(parts.0), F64(parts.1), F64(parts.2)) }
+
+fn energy(seat: Seat) -> F64 {
+  motion = seat.velocity.length_squared() + seat.spin().dot(seat.angular_momentum)
+  gravity * seat.position.y + motion / 2.0
+}
+
+// Checks one step against the rules, from nothing but where the hooks were and where they are.
+pub fn expect_lawful_step(before: Swing, after: Swing) {
+  for side in Side.all {
+    (from, to) = (before.seat.hook(side), after.seat.hook(side))
+    counted = after.chains.winding(side).turns - before.chains.winding(side).turns
+    passed = passes_over(from, to)
+    could_miss = before.chains.winding(side).turns == 0 and to.x > frame.bar_end
+    is_on_the_line = min(from.z.abs(), to.z.abs()) < 2e-5
+    expect counted == passed or (could_miss and counted == 0) or is_on_the_line
+    expect (to - frame.nearest_on_bar(to)).length() > frame.bar_radius
+    expect after.slack(side) >= -0.01
+  }
+}
+
+fn passes_over(from: Vector, to: Vector) -> Int {
+  if (from.z < 0.0) == (to.z < 0.0) { return 0 }
+  height = from.mix(to, from.z / (from.z - to.z)).y
+  if height < frame.bar_height { 0 } else if from.z < 0.0 { 1 } else { -1 }
+}
+
+fn expect_lawful(blows: [Blow]) {
+  var swing = Swing {}
+  for blow in blows {
+    strike(edit swing, blow)
+    given = energy(swing.seat)
+    for _ in 0..Int(blow.wait) * 3 {
+      before = copy swing
+      _ = swing.step()
+      expect_lawful_step(before, swing)
+      expect energy(swing.seat) < given + 1.0
+    }
+  }
+}
+
+test "however it's struck, wraps are real, and chains don't stretch or add energy" (
+  blows: [Blow; 6],
+) {
+  set_time_limit(120s)
+  expect_lawful(blows)
+}
+
+test "a hook that darts past the end of the bar doesn't stretch its chain" {
+  expect_lawful([
+    Blow { velocity: (92, 0, 49), spin: (-38, -99, 0), wait: 94 },
+    Blow { velocity: (82, 80, -12), spin: (0, 0, -60), wait: 42 },
+  ])
+}
