@@ -2,8 +2,8 @@
 // y is up from the ground, and the swing faces the way in which z falls.
 import math { tau }
 import vectors { Vec3, vec3 }
-import ./chains { Side }
-import ./winding { Place }
+import ../rules/chains { Side }
+import ../rules/winding { Place }
 
 pub type Vector = Vec3<F64>
 

@@ -2,7 +2,7 @@
 // an impulse is a change in speed.
 import vectors { vec3 }
 import extra/space { Quat }
-import ./chains { Side }
+import ../rules/chains { Side }
 import ./frame { Vector, half_gap, sign_of }
 
 pub const half_width = 0.3

@@ -1,9 +1,9 @@
 // The shape that the two chains make between the bar and the seat, and how they hold the seat back.
 import math { pi }
-import ./chains { Chains, Side, to_meters }
+import ../rules/chains { Chains, Side, to_meters }
 import ./frame { Vector, across, radians, sign_of }
 import ./seat { Limit, Seat }
-import ./winding { Place }
+import ../rules/winding { Place }
 
 // Very near an axis, a tiny move is a large angle. No lever is taken to be shorter than this.
 const shortest_lever = 0.005

@@ -1,5 +1,5 @@
 // The swing's motion, a small step at a time.
-import ./chains { Chains, Side }
+import ../rules/chains { Chains, Side }
 import ./contacts
 import ./frame { Vector, across, limited }
 import ./rigging { Rigging }
