@@ -1,0 +1,16 @@
+test "the point that's drawn at a pixel is found again" (y: u8, z: i8, turn: i8) {
+  var camera = Camera {}
+  camera.orbit(F64(turn))
+  point = vec3(0.2, F64(y) / 60.0, F64(z) / 70.0)
+  lens = camera.lens()
+  expect (lens.unproject(lens.project(point), point, frame.rightward) - point).length() < 1e-9
+}
+
+test "a whole loop fits on a phone and on a desktop, from any side" {
+  (width, height) = each((390.0, 480.0), (1280.0, 720.0), (360.0, 700.0))
+  lens = Camera { width, height, yaw: each(least_yaw, Camera {}.yaw, most_yaw) }.lens()
+  for degrees in 0..360 {
+    pixel = lens.project(frame.around_bar(0.0, F64(degrees).to_radians(), 2.0))
+    expect 0.0 < pixel.x < width and 0.0 < pixel.y < height
+  }
+}
