@@ -1,6 +1,8 @@
 // The canvases that the playground is drawn on, and the camera that looks at it.
 import browser
 import extra/gestures
+import ./game
+import ./picture/apparatus
 import ./picture/brush { Brush }
 import ./picture/camera { Camera }
 import ./picture/park
@@ -35,6 +37,18 @@ fn keep_park_painted(canvas: HTMLCanvasElement) {
   }
 }
 
+fn animate(canvas: HTMLCanvasElement) {
+  var last_frame = await Window.next_frame()
+  loop {
+    now = await Window.next_frame()
+
+    // A hidden tab gets no frames, so a long gap counts as a short one.
+    game.advance(min(now - last_frame, 100.0) / 1000.0)
+    last_frame = now
+    if fresh_brush(canvas) is some(brush) { apparatus.draw(brush, game.playground) }
+  }
+}
+
 fn look_around(motion: gestures.Motion) {
   @camera.orbit(motion.dx)
   @camera.zoom_by(motion.scale)
@@ -53,5 +67,11 @@ pub view Stage() {
     }
   >
     <canvas class="park" aria-hidden="true" on.mount={await keep_park_painted(element)}></canvas>
+    <canvas
+      class="swing"
+      role="img"
+      aria-label="The swing"
+      on.mount={await animate(element)}
+    ></canvas>
   </div>
 }

@@ -29,6 +29,10 @@ const rocking_drag = 5.0
 // How fast the seat struck the end of a chain, or something solid, in meters a second.
 pub data Impacts { jerk: F64 = 0.0, knock: F64 = 0.0 }
 
+pub fn Impacts.or_harder(self, other: Impacts) -> Impacts {
+  Impacts { jerk: max(@jerk, other.jerk), knock: max(@knock, other.knock) }
+}
+
 pub data Swing { seat: Seat = Seat {}, chains: Chains = Chains {} }
 
 pub fn Swing.rigging(self) -> Rigging { Rigging(@chains, @seat) }

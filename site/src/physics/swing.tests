@@ -4,11 +4,7 @@ import vectors { vec3 }
 pub fn run(edit swing: Swing, seconds: F64) -> ignorable Impacts {
   var hardest = Impacts {}
   for _ in 0..(seconds / step_seconds).to_int_clamped() {
-    impacts = swing.step()
-    hardest = Impacts {
-      jerk: max(hardest.jerk, impacts.jerk),
-      knock: max(hardest.knock, impacts.knock),
-    }
+    hardest = hardest.or_harder(swing.step())
   }
 
   hardest

@@ -1,0 +1,77 @@
+// How a slack chain droops and whips about. A chain is light beside the seat, so this follows the
+// swing and never pushes back on it.
+import ../rules/chains { Side }
+import ./frame { Vector, limited }
+import ./rigging { top_of }
+import ./swing { Swing, gravity, step_seconds }
+
+const segments = 18
+const damping = 0.996
+
+// A chain with less slack than this is drawn straight.
+const tautness = 0.001
+
+data Bead { at: Vector, before: Vector }
+
+// A string of beads, from where a chain leaves the bar to its hook.
+pub type Droop { side: Side, beads: List<Bead> }
+  claim @beads.size == segments + 1
+
+pub fn Droop.new(swing: Swing, side: Side) -> Droop {
+  (top, hook) = (top_of(swing.chains, side), swing.seat.hook(side))
+  beads = List.filled_by(segments + 1, i => Bead {
+    at: top.mix(hook, share(i)),
+    before: top.mix(hook, share(i)),
+  })
+
+  Droop { side, beads }
+}
+
+fn share(index: Int) -> F64 { F64(index) / F64(segments) }
+
+pub fn Droop.step(edit self, swing: Swing) {
+  (top, hook) = (top_of(swing.chains, @side), swing.seat.hook(@side))
+  distance = (hook - top).length()
+  length = distance + max(swing.slack(@side) - tautness, 0.0)
+  for edit bead in @beads { bead.fall() }
+  @pull_together(length / F64(segments))
+
+  // No bead can be further from the straight line than a chain of this length could bow.
+  room = length * length - distance * distance
+  for i, edit bead in @beads {
+    straight = top.mix(hook, share(i))
+    bow = (room * share(i) * (1.0 - share(i))).sqrt()
+    bead.at = straight + limited(outside_solids(bead.at) - straight, bow)
+  }
+}
+
+fn Bead.fall(edit self) {
+  next = @at + (@at - @before) * damping - frame.upward * (gravity * step_seconds * step_seconds)
+  @before = @at
+  @at = next
+}
+
+fn Droop.pull_together(edit self, spacing: F64) {
+  for i in 0..segments {
+    line = @beads[i + 1].at - @beads[i].at
+    excess = (line - limited(line, spacing)) / 2.0
+    @beads[i].at += excess
+    @beads[i + 1].at -= excess
+  }
+}
+
+fn outside_solids(point: Vector) -> Vector {
+  axis = frame.nearest_on_bar(point)
+  if (point - axis).length() < frame.coil_radius {
+    return axis + (point - axis).normalize_or_zero() * frame.coil_radius
+  }
+
+  Vector { ..point, y: max(point.y, 0.02) }
+}
+
+// How far the chain is from the straight line, at this share of the way from its top to its hook.
+pub fn Droop.sag(self, along: F64) -> Vector {
+  index = (along * F64(segments)).to_int_clamped(0, segments - 1)
+  point = @beads[index].at.mix(@beads[index + 1].at, along * F64(segments) - F64(index))
+  point - @beads[0].at.mix(@beads[segments].at, along)
+}
