@@ -1,9 +1,16 @@
 // Everything that moves, advanced by the clock in steps of one size, whatever the screen's rate.
 import ../rules/chains { Side }
 import ./droop { Droop }
+import ./frame { Vector }
+import ./hand { Hand }
 import ./swing { Impacts, Swing, step_seconds }
 
-pub type Playground { pub readonly swing: Swing, droops: [Droop; 2], unspent_seconds: F64 = 0.0 }
+pub type Playground {
+  pub readonly swing: Swing,
+  pub readonly hand: Hand? = none,
+  droops: [Droop; 2],
+  unspent_seconds: F64 = 0.0,
+}
 
 pub fn Playground.new(swing: Swing = Swing {}) -> Playground {
   Playground { swing, droops: [Droop(swing, :left), Droop(swing, :right)] }
@@ -11,12 +18,21 @@ pub fn Playground.new(swing: Swing = Swing {}) -> Playground {
 
 pub fn Playground.droop(self, side: Side) -> read Droop { @droops[Int(side)] }
 
+pub fn Playground.hold(edit self, with_hand: Hand) { @hand = with_hand }
+
+// Without a velocity, the seat keeps the one that it has.
+pub fn Playground.let_go(edit self, velocity: Vector?) {
+  @hand = none
+  if velocity is some(thrown) { hand.throw(edit @swing, thrown) }
+}
+
 // Returns the hardest impacts in that time.
 pub fn Playground.advance(edit self, seconds: F64) -> ignorable Impacts {
   var hardest = Impacts {}
   @unspent_seconds += seconds
   while @unspent_seconds >= step_seconds {
     @unspent_seconds -= step_seconds
+    if @hand is some(holding) { holding.act(edit @swing) }
     hardest = hardest.or_harder(@swing.step())
     for edit droop in @droops { droop.step(@swing) }
   }

@@ -1,0 +1,38 @@
+import math { tau }
+import ./picture/camera { Camera }
+
+fn seat_pixel() -> Pixel { Camera {}.lens().project(Swing {}.seat.position) }
+
+fn dragged(grip: Grip, by: Pixel, is_sideways: Bool = false) -> Grab {
+  (swing, lens, start) = (Swing {}, Camera {}.lens(), seat_pixel() + vec2(12.0, -5.0))
+  var grab = Grab(grip, swing, lens, start)
+  grab.move(swing, lens, start + by, is_sideways: is_sideways)
+  grab
+}
+
+expect is_on_seat(Swing {}, Camera {}.lens(), seat_pixel() + vec2(40.0, 0.0))
+expect not is_on_seat(Swing {}, Camera {}.lens(), seat_pixel() + vec2(90.0, 0.0))
+
+test "the seat doesn't jump to a pointer that catches it off center" {
+  expect (dragged(:throw, vec2(0.0, 0.0)).goal - Swing {}.seat.position).length() < 1e-9
+}
+
+test "a drag to the right goes forward, or crooked, or along the bar" {
+  right = vec2(80.0, 0.0)
+  (thrown, shoved) = (dragged(:throw, right).goal, dragged(:shove, right).goal)
+  slid = dragged(:throw, right, is_sideways: true).goal
+  expect thrown.x.abs() < 1e-9 and thrown.z < -0.5
+  expect shoved.x > 0.3 and shoved.z < -0.3
+  expect slid.x > 0.5 and slid.z.abs() < 1e-9
+}
+
+test "each clockwise circle round the seat winds it by one turn" {
+  (swing, lens) = (Swing {}, Camera {}.lens())
+  var grab = Grab(:twist, swing, lens, seat_pixel() + vec2(40.0, 0.0))
+  for step in 1..=36 {
+    angle = F64(step) * tau / 12.0
+    grab.move(swing, lens, seat_pixel() + vec2(angle.cos(), angle.sin()) * 40.0)
+  }
+
+  expect grab.angle.is_near(3.0 * tau, 1e-9)
+}

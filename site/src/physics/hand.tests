@@ -1,0 +1,98 @@
+import vectors { vec3 }
+import ./swing { expect_lawful_step, run, wraps }
+
+pub fn hold(edit swing: Swing, hand: Hand, seconds: F64) {
+  for _ in 0..(seconds / step_seconds).to_int_clamped() {
+    before = copy swing
+    hand.act(edit swing)
+    _ = swing.step()
+    expect_lawful_step(before, swing)
+  }
+}
+
+// Carries the seat once round the bar's axis, forward if the direction is 1 and back if it's -1.
+pub fn carry_round(edit swing: Swing, direction: F64, x: F64) {
+  for degrees in 0..=360 by 5 {
+    hold(
+      edit swing,
+      :carrying(frame.around_bar(x, F64(degrees).to_radians() * direction, 0.5)),
+      0.04,
+    )
+  }
+}
+
+test "the seat goes where it's carried, in all three dimensions" {
+  var swing = Swing {}
+  goal = vec3(0.4, 1.6, -0.7)
+  hold(edit swing, :carrying(goal), 1.0)
+  expect (swing.seat.position - goal).length() < 0.01
+}
+
+test "no hand can pull the seat further than its chains reach" {
+  var swing = Swing {}
+  hold(edit swing, :carrying(vec3(0.0, -50.0, 0.0)), 1.0)
+  expect swing.seat.position.y.is_near(Swing {}.seat.position.y, 0.002)
+}
+
+test "a seat that's dragged by one end goes crooked" {
+  end = each(Side.left, Side.right)
+  var swing = Swing {}
+  hold(edit swing, :dragging(frame.around_bar(0.0, 0.6, 2.1), end), 1.0)
+  expect F64(swing.chains.twist.angle()) * frame.sign_of(end) < -20_000.0
+}
+
+test "carrying the seat over the bar wraps both chains, and carrying it back frees them" {
+  var swing = Swing {}
+  for _ in 0..2 { carry_round(edit swing, 1.0, 0.0) }
+  expect wraps(swing) == (2, 2)
+  for _ in 0..2 { carry_round(edit swing, -1.0, 0.0) }
+  expect wraps(swing) == (0, 0)
+  run(edit swing, 120.0)
+  expect swing.seat.position.y.is_near(Swing {}.seat.position.y, 0.001)
+}
+
+test "near the free end only the left chain wraps, and the seat then hangs lopsided" {
+  var swing = Swing {}
+  carry_round(edit swing, 1.0, 0.3)
+  expect wraps(swing) == (1, 0)
+  run(edit swing, 120.0)
+  expect swing.seat.hook(:left).y - swing.seat.hook(:right).y > 0.3
+}
+
+test "pushing the seat straight at the bar doesn't get it through" {
+  var swing = Swing {}
+  hold(edit swing, :carrying(vec3(0.0, 4.0, 0.0)), 2.0)
+  expect swing.seat.position.y < frame.bar_height and wraps(swing) == (0, 0)
+}
+
+test "the chains can be wound by ten turns and no more" {
+  var swing = Swing {}
+  hold(edit swing, :winding(-1000.0), 8.0)
+  expect swing.chains.twist.turns == -10
+  expect swing.chains.centimeters(:left).twisted is 66..=67
+}
+
+test "a throw straight outward goes nowhere, and one that's half outward keeps its speed" {
+  var swing = Swing {}
+  throw(edit swing, upward * -10.0)
+  expect swing.seat.velocity.length() < 1e-6
+  throw(edit swing, vec3(0.0, -6.0, -8.0))
+  expect (swing.seat.velocity - frame.forward * 10.0).length() < 1e-6
+}
+
+test "wherever a hand hauls it, wraps are real and chains don't stretch" (
+  goals: [(i8, u8, i8); 10],
+) {
+  set_time_limit(120s)
+  var swing = Swing {}
+  for (x, y, z) in goals {
+    goal = vec3(F64(x) / 100.0, F64(y) / 60.0, F64(z) / 60.0)
+    hand: Hand = match Int(y) % 4 {
+      0 => :dragging(goal, :right)
+      1 => :winding(F64(x))
+      else => :carrying(goal)
+    }
+
+    hold(edit swing, hand, 0.35)
+  }
+}
