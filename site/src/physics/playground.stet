@@ -3,11 +3,13 @@ import ../rules/chains { Side }
 import ./droop { Droop }
 import ./frame { Vector }
 import ./hand { Hand }
+import ./stunts { Performance, Stunt }
 import ./swing { Impacts, Swing, step_seconds }
 
 pub type Playground {
   pub readonly swing: Swing,
   pub readonly hand: Hand? = none,
+  pub readonly performance: Performance? = none,
   droops: [Droop; 2],
   unspent_seconds: F64 = 0.0,
 }
@@ -18,7 +20,13 @@ pub fn Playground.new(swing: Swing = Swing {}) -> Playground {
 
 pub fn Playground.droop(self, side: Side) -> read Droop { @droops[Int(side)] }
 
-pub fn Playground.hold(edit self, with_hand: Hand) { @hand = with_hand }
+// There's one hand, so taking hold of the seat ends any stunt, and so does starting another.
+pub fn Playground.hold(edit self, with_hand: Hand) {
+  @performance = none
+  @hand = with_hand
+}
+
+pub fn Playground.perform(edit self, stunt: Stunt) { @performance = Performance(stunt, @swing) }
 
 // Without a velocity, the seat keeps the one that it has.
 pub fn Playground.let_go(edit self, velocity: Vector?) {
@@ -32,10 +40,20 @@ pub fn Playground.advance(edit self, seconds: F64) -> ignorable Impacts {
   @unspent_seconds += seconds
   while @unspent_seconds >= step_seconds {
     @unspent_seconds -= step_seconds
-    if @hand is some(holding) { holding.act(edit @swing) }
-    hardest = hardest.or_harder(@swing.step())
-    for edit droop in @droops { droop.step(@swing) }
+    hardest = hardest.or_harder(@step())
   }
 
   hardest
+}
+
+fn Playground.step(edit self) -> Impacts {
+  if edit @performance is some(performance) {
+    @hand = performance.step(edit @swing)
+    if @hand is none { @performance = none }
+  }
+
+  if @hand is some(holding) { holding.act(edit @swing) }
+  impacts = @swing.step()
+  for edit droop in @droops { droop.step(@swing) }
+  impacts
 }

@@ -1,0 +1,95 @@
+import ./swing { expect_lawful_step, wraps }
+
+// Does a stunt to its end and then waits, and checks every step against the rules.
+pub fn play(edit playground: Playground, stunt: Stunt, pause: F64) {
+  playground.perform(stunt)
+  while playground.performance is not none { step_lawfully(edit playground) }
+  for _ in 0..(pause / step_seconds).to_int_clamped() { step_lawfully(edit playground) }
+}
+
+fn step_lawfully(edit playground: Playground) {
+  before = copy playground.swing
+  _ = playground.step()
+  expect_lawful_step(before, playground.swing)
+}
+
+fn after(stunts: [Stunt], pause: F64 = 4.0) -> Swing {
+  var playground = Playground()
+  for stunt in stunts { play(edit playground, stunt, pause) }
+  playground.swing
+}
+
+expect wraps(after([:toss])) == (0, 0)
+expect wraps(after([:hurl_back])) == (-1, -1)
+expect wraps(after([:hurl_crooked])) == (1, 0)
+expect wraps(after([:hurl, :hurl, :hurl_back])) == (1, 1)
+expect after([:wind_up], pause: 0.0).chains.twist.turns == 6
+expect after([:wind_up, :wind_up], pause: 0.0).chains.twist.turns == 10
+
+test "each hurl makes one wrap, and the seat hangs shorter each time" {
+  var playground = Playground(), height = 0.6
+  for count in 1..=4 {
+    play(edit playground, :hurl, 40.0)
+    expect wraps(playground.swing) == (count, count)
+    expect playground.swing.seat.position.y > height + 0.2
+    height = playground.swing.seat.position.y
+  }
+}
+
+test "a push adds to the swing whichever way it's going" {
+  swing = after([:push], pause: each(0.2, 1.4))
+  var playground = Playground(swing: swing)
+  play(edit playground, :push, 0.0)
+  expect playground.swing.seat.velocity.length() > swing.seat.velocity.length() + 1.5
+}
+
+test "taking hold of the seat ends a stunt" {
+  var playground = Playground()
+  playground.perform(:hurl)
+  playground.advance(0.5)
+  playground.hold(:carrying(playground.swing.seat.position))
+  playground.advance(1.0)
+  playground.let_go(none)
+  playground.advance(4.0)
+  expect wraps(playground.swing) == (0, 0)
+}
+
+test "the swing moves the same at any frame rate" {
+  var slow = Playground(), fast = Playground()
+  slow.perform(:hurl)
+  fast.perform(:hurl)
+  slow.advance(0.001)
+  fast.advance(0.001)
+  for _ in 0..60 { slow.advance(1.0 / 20.0) }
+  for _ in 0..432 { fast.advance(1.0 / 144.0) }
+  expect slow.swing == fast.swing
+}
+
+fn expect_full_length(edit playground: Playground) {
+  play(edit playground, :unwind, 0.0)
+  for side in Side.all {
+    expect playground.swing.chains.lengths(side).hanging == chains.chain_length
+  }
+
+  expect playground.swing.seat.position.y.is_near(Swing {}.seat.position.y, 0.01)
+}
+
+test "after any mischief, unwinding gives back all of the length" (moves: [(Stunt, u8); 5]) {
+  set_time_limit(120s)
+  var playground = Playground()
+  for (stunt, pause) in moves { play(edit playground, stunt, F64(pause) / 100.0) }
+  expect_full_length(edit playground)
+}
+
+test "a seat that's wound right up to the bar can be unwound" {
+  var playground = Playground()
+  play(edit playground, each(Stunt.hurl, Stunt.hurl_crooked, Stunt.wind_up), 3.0)
+  for _ in 0..6 { play(edit playground, :hurl, 3.0) }
+  expect_full_length(edit playground)
+}
+
+test "unwinding doesn't stop early, when the seat is still for a moment at the top of a swing" {
+  var playground = Playground()
+  for _ in 0..5 { play(edit playground, :push, 0.0) }
+  expect_full_length(edit playground)
+}
