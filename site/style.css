@@ -21,6 +21,7 @@ main {
 main > header {
   position: absolute;
   inset: 1.25rem auto auto 1.5rem;
+  z-index: 1;
   pointer-events: none;
 }
 
@@ -29,3 +30,5 @@ header p { margin: 0.25rem 0 0 }
 
 .stage { position: relative; overflow: hidden; touch-action: none; user-select: none }
 .stage canvas { position: absolute; inset: 0; width: 100%; height: 100% }
+.stage.hovering { cursor: grab }
+.stage.holding { cursor: grabbing }

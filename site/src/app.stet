@@ -1,11 +1,13 @@
+import ./controls { Controls }
 import ./stage { Stage }
 
 view Page() {
-  <main class="light">
-    <Stage/>
+  <main class="light" on.keydown={controls.press_key(event)}>
     <header>
       <h1>"The Empty Playground Swing"</h1>
-      <p>"Nobody’s watching."</p>
+      <p>"Nobody’s watching. Go on."</p>
     </header>
+    <Stage/>
+    <Controls/>
   </main>
 }

@@ -1,11 +1,119 @@
-import test_tabs { css, open_tab, wait }
+import test_tabs { BrowserTab, css, open_tab, wait }
+import vectors { vec3 }
+import ./picture/camera { Camera, Pixel }
 
 with test_tabs
 
-test "the park has a blue sky above and sand below" {
+// The middle of the seat at rest: a 255 cm bar, less 6 cm of bolt, 180 of chain and 15 of yoke.
+const resting_height = 0.543
+
+pub fn open_playground() -> BrowserTab {
   tab = open_tab("/")
-  wait(100ms)
+  tab.set_frame_rate(12)
+  wait(200ms)
+  tab
+}
+
+// Where a point of the playground is on the stage, before the camera has been moved.
+pub fn pixel_of(tab: BrowserTab, x: F64, y: F64, z: F64) -> Pixel {
+  stage = tab.bounding_box(css(".stage"))
+  Camera { width: stage.width, height: stage.height }.lens().project(vec3(x, y, z))
+}
+
+pub fn shows_seat_at(tab: BrowserTab, x: F64, y: F64, z: F64) -> Bool {
+  pixel = pixel_of(tab, x, y, z)
+  color = tab.color_at(css(".swing"), pixel.x, pixel.y)
+  color.a == 255 and color.r > 140 and color.g < 110 and color.b < 110
+}
+
+pub fn point_to(tab: BrowserTab, x: F64, y: F64, z: F64) {
+  pixel = pixel_of(tab, x, y, z)
+  tab.point_at(css(".stage"), pixel.x, pixel.y)
+}
+
+pub fn catch_resting_seat(tab: BrowserTab) {
+  point_to(tab, 0.0, resting_height, 0.0)
+  tab.pointer_down()
+}
+
+// Catches the seat and holds it out in front, 1.5 m up.
+fn hold_seat_up(tab: BrowserTab) {
+  catch_resting_seat(tab)
+  point_to(tab, 0.0, 1.5, -1.0)
+  wait(600ms)
+  expect shows_seat_at(tab, 0.0, 1.5, -1.0)
+}
+
+test "the seat hangs in a park, with a blue sky above and sand below" {
+  tab = open_playground()
   sky = tab.color_at(css(".park"), 640.0, 4.0)
   sand = tab.color_at(css(".park"), 640.0, 660.0)
   expect sky.b > sky.r and sand.r > sand.b
+  expect shows_seat_at(tab, 0.0, resting_height, 0.0)
+}
+
+test "the seat follows the pointer, and falls when it's let go" {
+  tab = open_playground()
+  hold_seat_up(tab)
+  expect not shows_seat_at(tab, 0.0, resting_height, 0.0)
+  tab.pointer_up()
+  wait(400ms)
+  expect not shows_seat_at(tab, 0.0, 1.5, -1.0)
+}
+
+test "with Shift, the seat slides along the bar" {
+  tab = open_playground()
+  catch_resting_seat(tab)
+  tab.key_down("shift")
+  point_to(tab, 0.8, 1.2, 0.0)
+  wait(600ms)
+  expect shows_seat_at(tab, 0.8, 1.2, 0.0)
+}
+
+test "a stunt's key takes the seat out of the pointer's hand" {
+  tab = open_playground()
+  hold_seat_up(tab)
+  tab.press("u")
+  point_to(tab, 0.0, 1.6, -1.0)
+  wait(5s)
+  expect shows_seat_at(tab, 0.0, resting_height, 0.0)
+  tab.pointer_up()
+  wait(300ms)
+  expect shows_seat_at(tab, 0.0, resting_height, 0.0)
+}
+
+test "a second finger doesn't steal the seat, and a touch that's interrupted drops it" {
+  tab = open_playground()
+  (start, lifted) = (pixel_of(tab, 0.0, resting_height, 0.0), pixel_of(tab, 0.0, 1.5, -1.0))
+  tab.finger_down(css(".stage"), start.x, start.y)
+  tab.finger_move(css(".stage"), lifted.x, lifted.y)
+  tab.finger_down(css(".stage"), lifted.x + 10.0, lifted.y, finger: 2)
+  tab.finger_move(css(".stage"), 300.0, 300.0, finger: 2)
+  tab.finger_up(finger: 2)
+  wait(600ms)
+  expect shows_seat_at(tab, 0.0, 1.5, -1.0)
+  tab.cancel_touch()
+  wait(400ms)
+  expect not shows_seat_at(tab, 0.0, 1.5, -1.0) and tab.count(css(".holding")) == 0
+}
+
+test "dragging the background turns the view, and leaves the seat alone" {
+  tab = open_playground()
+  roof = pixel_of(tab, -2.75, 3.2, 0.0)
+  before = tab.color_at(css(".park"), roof.x, roof.y)
+  tab.point_at(css(".stage"), 700.0, 120.0)
+  tab.pointer_down()
+  tab.point_at(css(".stage"), 900.0, 120.0)
+  tab.pointer_up()
+  wait(200ms)
+  expect before.r < 100 and tab.color_at(css(".park"), roof.x, roof.y).r > 150
+  expect shows_seat_at(tab, 0.0, resting_height, 0.0)
+}
+
+test "the number keys choose a grip" {
+  tab = open_playground()
+  tab.press("3")
+  expect tab.attribute("Twist", "aria-pressed") == "true"
+  expect tab.attribute("Throw", "aria-pressed") == "false"
+  expect tab.has_text(css(".advice"), "circles")
 }

@@ -1,6 +1,44 @@
 // The page's state, and what can be done to it.
+import ./grab { Grab, Grip }
 import ./physics/playground { Playground }
+import ./physics/stunts { Stunt }
+import ./picture/camera { Lens, Pixel }
 
 pub var playground = Playground()
+pub var grip = Grip.throw
+
+// The pointer's hold on the seat, while it has one.
+pub var grab: Grab? = none
 
 pub fn advance(seconds: F64) { @playground.advance(seconds) }
+
+pub fn choose_grip(chosen: Grip) { @grip = chosen }
+
+pub fn catch_seat(lens: Lens, pointer: Pixel) {
+  caught = Grab(@grip, @playground.swing, lens, pointer)
+  @playground.hold(caught.hand())
+  @grab = caught
+}
+
+pub fn move_hand(lens: Lens, pointer: Pixel, is_sideways: Bool) {
+  if edit @grab is some(held) {
+    held.move(@playground.swing, lens, pointer, is_sideways: is_sideways)
+    @playground.hold(held.hand())
+  }
+}
+
+// `speed` is the pointer's, in pixels a second.
+pub fn throw_seat(lens: Lens, speed: Pixel) {
+  held = @grab else return
+  @playground.let_go(held.throw_velocity(@playground.swing, lens, speed))
+  @grab = none
+}
+
+pub fn drop_seat() {
+  if @grab.take() is not none { @playground.let_go(none) }
+}
+
+pub fn perform(stunt: Stunt) {
+  drop_seat()
+  @playground.perform(stunt)
+}

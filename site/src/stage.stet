@@ -1,14 +1,23 @@
-// The canvases that the playground is drawn on, and the camera that looks at it.
+// The canvases that the playground is drawn on, the camera that looks at it, and the pointer.
 import browser
+import vectors { vec2 }
 import extra/gestures
 import ./game
+import ./grab
 import ./picture/apparatus
 import ./picture/brush { Brush }
 import ./picture/camera { Camera }
 import ./picture/park
 
 var camera = Camera {}
+var is_hovering = false
+
+// The pointers that are moving the camera.
 var pointers = gestures.Pointers.new()
+
+// The pointer that last caught the seat, and how fast it's going.
+var holder = 0
+var flick = gestures.Flick.new()
 
 // Fits a canvas to the camera's size and the screen's sharpness, and wipes it.
 fn fresh_brush(canvas: HTMLCanvasElement) -> Brush? {
@@ -49,6 +58,58 @@ fn animate(canvas: HTMLCanvasElement) {
   }
 }
 
+fn press(event: PointerEvent) {
+  if event.button != 0 or game.grab is not none { return }
+  if @pointers.count() > 0 or not is_over_seat(event) {
+    @pointers.press(event)
+    return
+  }
+
+  game.catch_seat(@camera.lens(), vec2(event.x, event.y))
+  @holder = event.id
+  @flick = gestures.Flick.new()
+}
+
+fn move(event: PointerEvent) {
+  @is_hovering = is_over_seat(event)
+  if @pointers.move(event) is some(motion) { look_around(motion) }
+  held = game.grab else return
+  if event.id != @holder { return }
+  (x, y) = (event.x, event.y)
+  @flick.add(
+    gestures.Motion { x, y, dx: x - held.pointer.x, dy: y - held.pointer.y, pointer_count: 1 },
+    event.time_stamp,
+  )
+  game.move_hand(@camera.lens(), vec2(x, y), event.shift)
+}
+
+fn lift(event: PointerEvent) {
+  @pointers.lift(event)
+  if event.id != @holder { return }
+  match @flick.speed(event.time_stamp) {
+    some((across, down)) => game.throw_seat(@camera.lens(), vec2(across, down) * 1000.0)
+    none => game.drop_seat()
+  }
+}
+
+fn cancel(event: PointerEvent) {
+  @pointers.cancel(event)
+  if event.id == @holder { game.drop_seat() }
+}
+
+// A button that's let go in another window is never reported.
+task drop_on_leaving {
+  loop {
+    await Window.wait_for(["blur"])
+    game.drop_seat()
+    @pointers = gestures.Pointers.new()
+  }
+}
+
+fn is_over_seat(event: PointerEvent) -> Bool {
+  grab.is_on_seat(game.playground.swing, @camera.lens(), vec2(event.x, event.y))
+}
+
 fn look_around(motion: gestures.Motion) {
   @camera.orbit(motion.dx)
   @camera.zoom_by(motion.scale)
@@ -57,10 +118,12 @@ fn look_around(motion: gestures.Motion) {
 pub view Stage() {
   <div
     class="stage"
-    on.pointerdown={@pointers.press(event)}
-    on.pointermove={if @pointers.move(event) is some(motion) { look_around(motion) }}
-    on.pointerup={@pointers.lift(event)}
-    on.pointercancel={@pointers.cancel(event)}
+    class.hovering={@is_hovering}
+    class.holding={game.grab is not none}
+    on.pointerdown={press(event)}
+    on.pointermove={move(event)}
+    on.pointerup={lift(event)}
+    on.pointercancel={cancel(event)}
     on.wheel={
       event.prevent_default()
       look_around(gestures.wheel(event, always_zooms: true))

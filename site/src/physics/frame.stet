@@ -24,7 +24,7 @@ pub const bar_end = 0.33
 pub const coil_radius = chains.to_meters(chains.length_per_wrap) / tau
 
 // Each wrap lies this much nearer the tower than the one before.
-const coil_pitch = 0.042
+const coil_pitch = 0.055
 
 // Half the distance between the chains.
 pub const half_gap = 0.25

@@ -13,6 +13,7 @@ const bar_paint = Paint { hue: 214.0, saturation: 56.0, lightness: 44.0 }
 const seat_paint = Paint { hue: 6.0, saturation: 76.0, lightness: 54.0 }
 const outline = "#35304a"
 const shade = "rgb(70 50 70 / 0.2)"
+const wire = 0.013
 const bar_start = vec3(tower_wall + 0.02, bar_height, 0.0)
 const bar_tip = vec3(bar_end, bar_height, 0.0)
 
@@ -87,7 +88,7 @@ fn draw_link(brush: Brush, link: Link) {
   (middle, line) = (from.mix(to, 0.5), to - from)
   scale = brush.lens.scale_at(link.from)
   half_length = line.length() / 2.0 + 0.007 * scale
-  half_breadth = scale * (if link.is_face_on { 0.015 } else { 0.002 })
+  half_breadth = scale * (if link.is_face_on { 0.018 } else { 0.002 })
   brush.pen.begin_path()
   brush.pen.ellipse(middle.x, middle.y, half_length, half_breadth, line.y.atan2(line.x), 0, tau)
   stroke_wire(brush, scale, link.side)
@@ -96,10 +97,10 @@ fn draw_link(brush: Brush, link: Link) {
 fn stroke_wire(brush: Brush, scale: F64, side: Side) {
   pen = brush.pen
   pen.stroke_style = outline
-  pen.line_width = 0.01 * scale + 1.3
+  pen.line_width = wire * scale + 1.3
   pen.stroke()
   pen.stroke_style = color_of(side)
-  pen.line_width = 0.01 * scale
+  pen.line_width = wire * scale
   pen.stroke()
 }
 

@@ -10,8 +10,8 @@ pub data Brush { pen: CanvasRenderingContext2D, lens: Lens }
 // A color that can be lit more or less brightly.
 pub data Paint { hue: F64, saturation: F64, lightness: F64 }
 
-// The low sun is behind the viewer's left shoulder.
-const toward_sun = vec3(-0.3, 0.72, 0.62)
+// The sun is behind the viewer's left shoulder.
+const toward_sun = vec3(-0.2, 0.88, 0.43)
 
 pub fn Paint.lit(self, brightness: F64) -> Text {
   "hsl({@hue} {@saturation}% {(@lightness * brightness).round()}%)"
@@ -64,10 +64,12 @@ pub fn Brush.box(self, center: Vector, halves: [Vector; 3], paint: Paint) {
     for outward in [halves[axis], -halves[axis]] {
       face = center + outward
       if outward.dot(@lens.eye - face) <= 0.0 { continue }
-      @polygon(
-        [face + u + v, face + u - v, face - u - v, face - u + v],
-        paint.facing(outward.normalize_or_zero()),
-      )
+      corners = [face + u + v, face + u - v, face - u - v, face - u + v, face + u + v]
+      color = paint.facing(outward.normalize_or_zero())
+      @polygon(corners, color)
+
+      // Without an edge, the background would show through the seams between faces.
+      @line(corners, 0.014, color)
     }
   }
 }

@@ -13,8 +13,8 @@ const most_yaw = 1.25
 const most_zoom = 2.0
 
 // At the least zoom this many meters fit on the canvas, which is room for a whole loop.
-const scene_width = 4.3
-const scene_height = 5.25
+const scene_width = 4.2
+const scene_height = 5.1
 
 // The camera stays level, and walks round the swing. At a yaw of 0 it would face it squarely.
 pub data Camera { width: F64 = 800.0, height: F64 = 600.0, yaw: F64 = 0.82, zoom: F64 = 1.0 }
@@ -27,7 +27,7 @@ pub fn Camera.zoom_by(edit self, factor: F64) { @zoom = (@zoom * factor).clamp(1
 
 pub fn Camera.lens(self) -> Lens {
   scale = max(min(@width / scene_width, @height / scene_height), 1.0) * @zoom
-  ground = min(@height * 0.9, @height / 2.0 + 2.3 * scale)
+  ground = min(@height * 0.93, @height / 2.0 + 2.4 * scale)
   back = vec3(@yaw.sin(), 0.0, @yaw.cos())
   Lens {
     eye: back * distance + frame.upward * eye_height,

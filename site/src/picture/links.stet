@@ -5,7 +5,7 @@ import ../physics/playground { Playground }
 import ../physics/rigging { Rigging, coil_angle, top_of }
 import ../rules/chains { Side }
 
-pub const link_count = 36
+pub const link_count = 32
 
 // At this distance from the spine, a turn of braid is about as long as the account says.
 const braid_radius = 0.021

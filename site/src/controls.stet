@@ -1,0 +1,62 @@
+// The buttons under the playground, and the keys that do the same.
+import widgets/shortcuts
+import ./game
+import ./grab { Grip }
+import ./physics/stunts { Stunt }
+
+type Order = grip(Grip) | stunt(Stunt)
+
+live commands = Grip.all.map(grip => command(:grip(grip), grip.label, "{Int(grip) + 1}"))
+  + Stunt.all.map(stunt => command(:stunt(stunt), stunt.label, stunt.shortcut))
+
+var listener = shortcuts.Listener()
+
+fn command(id: Order, label: Str, keys: Str) -> shortcuts.Command<Order> {
+  shortcuts.Command {
+    id,
+    label,
+    keys: shortcuts.Keys.of(keys) else panic("a shortcut is misspelled"),
+  }
+}
+
+// A key that's held down would start its stunt over and over, and never finish it.
+pub fn press_key(event: KeyEvent) {
+  if event.repeat { return }
+  match @listener.press(event, @commands) {
+    some(:grip(grip)) => game.choose_grip(grip)
+    some(:stunt(stunt)) => game.perform(stunt)
+    none => return
+  }
+}
+
+pub view Controls() {
+  live performing = game.playground.performance?.stunt
+
+  <div class="controls">
+    <div class="grips">
+      <div class="segmented" role="group" aria-label="What your hand does">
+        for grip in Grip.all {
+          <button
+            aria-label={grip.label}
+            aria-pressed={grip == game.grip}
+            on.click={game.choose_grip(grip)}
+          >
+            {grip.label}<kbd>{Int(grip) + 1}</kbd>
+          </button>
+        }
+      </div>
+      <p class="advice">{game.grip.advice}</p>
+    </div>
+    <div class="stunts" role="group" aria-label="Stunts">
+      for stunt in Stunt.all {
+        <button
+          aria-label={stunt.label}
+          class.running={@performing == stunt}
+          on.click={game.perform(stunt)}
+        >
+          {stunt.label}<kbd>{stunt.shortcut.upper_ascii()}</kbd>
+        </button>
+      }
+    </div>
+  </div>
+}
