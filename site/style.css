@@ -32,3 +32,26 @@ header p { margin: 0.25rem 0 0 }
 .stage canvas { position: absolute; inset: 0; width: 100%; height: 100% }
 .stage.hovering { cursor: grab }
 .stage.holding { cursor: grabbing }
+
+aside {
+  position: absolute;
+  inset: 1rem 1rem auto auto;
+  display: grid;
+  gap: 0.75rem;
+  width: 18.5rem;
+}
+
+/* A narrow or a short window has no room beside the swing, so everything goes under it. */
+@media (max-width: 64rem), (max-height: 36rem) {
+  main { grid-template-rows: max(58svh, 17rem) auto 1fr; height: auto; min-height: 100dvh }
+  main > header { inset: 0.75rem auto auto 1rem }
+  h1 { font-size: 1.15rem }
+
+  aside {
+    position: static;
+    grid-template-columns: repeat(auto-fit, minmax(17rem, 1fr));
+    align-items: start;
+    width: auto;
+    padding: 0 1rem 1rem;
+  }
+}

@@ -1,4 +1,5 @@
 import ./controls { Controls }
+import ./gauges { Gauges }
 import ./stage { Stage }
 
 view Page() {
@@ -9,5 +10,6 @@ view Page() {
     </header>
     <Stage/>
     <Controls/>
+    <aside><Gauges/></aside>
   </main>
 }

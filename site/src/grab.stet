@@ -19,6 +19,10 @@ const least_catching_pixels = 48.0
 // Nearer the seat than this, in pixels, circling counts for less, since its angle is mostly jitter.
 const stirring_radius = 30.0
 
+// A pointer is much easier to fling than a seat, so only a share of its speed past this one counts.
+const easy_speed = 7.0
+const hard_share = 0.45
+
 pub fn is_on_seat(swing: Swing, lens: Lens, pointer: Pixel) -> Bool {
   reach = max(catching_reach * lens.scale_at(swing.seat.position), least_catching_pixels)
   (lens.project(swing.seat.position) - pointer).length() <= reach
@@ -87,6 +91,7 @@ pub fn Grab.throw_velocity(self, swing: Swing, lens: Lens, speed: Pixel) -> Vect
   if @grip == :twist { return none }
   moment = 0.001
   position = swing.seat.position
-  (lens.unproject(lens.project(position) + speed * moment, position, @plane(lens)) - position)
-    / moment
+  next = lens.unproject(lens.project(position) + speed * moment, position, @plane(lens))
+  velocity = (next - position) / moment
+  frame.limited(velocity, easy_speed + (velocity.length() - easy_speed).abs() * hard_share)
 }

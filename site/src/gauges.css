@@ -1,0 +1,37 @@
+.gauges {
+  display: grid;
+  gap: 0.7rem;
+  padding: 0.8rem 1rem;
+  border-radius: var(--radius);
+  background: rgb(44 42 56 / 0.92);
+  color: var(--paper);
+  font-variant-numeric: tabular-nums;
+}
+
+.left { --chain: #ffc233 }
+.right { --chain: #f2f7fb }
+.hanging { --part: var(--chain) }
+.wrapped { --part: #6aa7f0 }
+.twisted { --part: #f5806e }
+
+.count { display: flex; justify-content: space-between; align-items: baseline }
+h2, p, dl, dd { margin: 0 }
+h2 { color: var(--chain); font-size: 0.95rem }
+
+strong { display: inline-block; color: var(--chain); font-size: 1.5rem; line-height: 1.1 }
+
+@media (prefers-reduced-motion: no-preference) {
+  strong { animation: pop 350ms ease-out }
+}
+
+@keyframes pop { from { scale: 1.7 } }
+
+.length { display: flex; height: 7px; margin: 0.2rem 0 0.3rem; border-radius: 4px; overflow: hidden }
+.length span { background: var(--part) }
+
+dl { display: grid; grid-template-columns: repeat(3, 1fr); gap: 0 }
+dt { color: var(--part, #c9c5d6); font-size: 0.75rem }
+dd { font-weight: 600; white-space: nowrap }
+
+.spin { grid-template-columns: 1fr auto; padding-top: 0.6rem; border-top: 1px solid #57536b }
+.spin div:last-child { text-align: end }
