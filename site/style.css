@@ -26,7 +26,7 @@ main > header {
 }
 
 h1 { margin: 0; font-size: 1.6rem; font-weight: 800; line-height: 1.1 }
-header p { margin: 0.25rem 0 0 }
+header p { margin: 0.25rem 0 0; font-size: 1.1rem; font-weight: 600 }
 
 .stage { position: relative; overflow: hidden; touch-action: none; user-select: none }
 .stage canvas { position: absolute; inset: 0; width: 100%; height: 100% }

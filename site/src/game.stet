@@ -1,16 +1,28 @@
 // The page's state, and what can be done to it.
 import ./grab { Grab, Grip }
+import ./monitor { Monitor }
 import ./physics/playground { Playground }
 import ./physics/stunts { Stunt }
 import ./picture/camera { Lens, Pixel }
 
 pub var playground = Playground()
+pub var monitor = Monitor()
 pub var grip = Grip.throw
 
 // The pointer's hold on the seat, while it has one.
 pub var grab: Grab? = none
 
-pub fn advance(seconds: F64) { @playground.advance(seconds) }
+pub fn advance(seconds: F64) {
+  impacts = @playground.advance(seconds)
+  @monitor.watch(@playground.swing, impacts, @playground.hand is not none)
+}
+
+// This hangs a new swing, and so is the only way to lose a wrap without unwinding it.
+pub fn start_over() {
+  @playground = Playground()
+  @monitor = Monitor()
+  @grab = none
+}
 
 pub fn choose_grip(chosen: Grip) { @grip = chosen }
 

@@ -1,0 +1,56 @@
+// The playground monitor, who notices each rule on the sign as it's broken.
+import math { tau }
+import ./physics/frame
+import ./physics/swing { Impacts, Swing }
+
+pub table Rule | text: Str                       | remark: Str {
+  crooked      | "No swinging crooked"           | "“Straight lines, please!”"
+  high         | "No going higher than the bar"  | "“That’s quite high enough.”"
+  crash        | "No slack chains or crashing"   | "“I heard that.”"
+  twist        | "No twisting the chains"        | "“Someone will lose a finger.”"
+  spin         | "No spinning over 100 rpm"      | "“I feel ill just watching.”"
+  over         | "No throwing it over the bar"   | "“Who did that?”"
+  one_chain    | "Especially not just one chain" | "“How is that even possible?”"
+  out_of_reach | "No winding it up three times"  | "“Now nobody can reach it.”"
+  mended       | "Do not unwind it yourself"     | "“…Thank you. Don’t do it again.”"
+}
+
+const dizzy_speed = 100.0 * tau / 60.0
+const crashing_speed = 3.5
+
+// The rules that have been broken, in the order that it happened.
+pub type Monitor { pub readonly broken: List<Rule> }
+  claim every later in 0..@broken.size {
+    every earlier in 0..later { @broken[earlier] != @broken[later] }
+  }
+
+pub fn Monitor.new() -> Monitor { Monitor { broken: [] } }
+
+pub fn Monitor.watch(edit self, swing: Swing, impacts: Impacts, is_held: Bool) {
+  for rule in Rule.all {
+    if not @broken.has(rule) and @sees_broken(rule, swing, impacts, is_held) { @broken.push(rule) }
+  }
+}
+
+fn Monitor.sees_broken(self, rule: Rule, swing: Swing, impacts: Impacts, is_held: Bool) -> Bool {
+  (left, right) = (swing.chains.left, swing.chains.right)
+
+  // One hook is nearly always over the bar a moment before the other, so some rules wait for both.
+  is_down = left.place.above < 0 and right.place.above < 0
+  match rule {
+    :crooked => not is_held and swing.seat.position.x.abs() > 0.45
+    :high => not is_held and swing.seat.position.y > frame.bar_height
+    :crash => not is_held and impacts.jerk > crashing_speed
+    :twist => swing.chains.twist.turns.abs() >= 2
+    :spin => not is_held and swing.twist_speed().abs() > dizzy_speed
+    :over => left.turns != 0 or right.turns != 0
+    :one_chain => is_down and left.turns != right.turns
+    :out_of_reach => max(left.turns.abs(), right.turns.abs()) >= 3
+    :mended => is_down and @broken.has(:over) and swing.chains.is_unwound()
+  }
+}
+
+pub fn Monitor.remark(self) -> Str {
+  if @broken.size == Rule.all.size { return "Every rule is broken. The monitor has gone home." }
+  @broken.last()?.remark else "Nobody’s watching. Go on."
+}

@@ -1,0 +1,29 @@
+import test_tabs { css, wait }
+import ./app { catch_resting_seat, open_playground, point_to, shows_seat_at }
+import ./gauges { wraps }
+
+with test_tabs
+
+test "a weak throw crosses out two rules, and doing it again crosses out no more" {
+  set_time_limit(120s)
+  tab = open_playground()
+  expect tab.is_visible("0 of 9 broken") and tab.is_visible("Nobody’s watching. Go on.")
+  for _ in 0..2 {
+    tab.press("t")
+    wait(3s)
+    expect tab.texts(css("s")) == ["No going higher than the bar", "No slack chains or crashing"]
+    expect tab.is_visible("2 of 9 broken") and tab.is_visible("“I heard that.”")
+  }
+}
+
+test "starting over in the middle of a stunt gives a fresh swing and a clean sign" {
+  tab = open_playground()
+  tab.click("Hurl")
+  wait(2s)
+  expect wraps(tab) == ["+1 wrap", "+1 wrap"]
+  tab.click("Hurl")
+  tab.click("Start over")
+  wait(1500ms)
+  expect wraps(tab) == ["0 wraps", "0 wraps"] and tab.is_visible("0 of 9 broken")
+  expect shows_seat_at(tab, 0.0, 0.543, 0.0)
+}
