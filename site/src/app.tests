@@ -117,3 +117,21 @@ test "the number keys choose a grip" {
   expect tab.attribute("Throw", "aria-pressed") == "false"
   expect tab.has_text(css(".advice"), "circles")
 }
+
+test "the invitation to grab the seat goes once it has been grabbed" {
+  tab = open_playground()
+  seat = pixel_of(tab, 0.0, resting_height, 0.0)
+  expect tab.color_at(css(".swing"), seat.x + 130.0, seat.y - 11.0).a == 255
+  catch_resting_seat(tab)
+  wait(200ms)
+  expect tab.color_at(css(".swing"), seat.x + 130.0, seat.y - 11.0).a == 0
+}
+
+test "the page fits a phone, and the seat can be played there" {
+  tab = open_playground()
+  tab.resize(360, 740)
+  wait(200ms)
+  expect not tab.overflows_horizontally(css("html"))
+  expect tab.bounding_box("Unwind").y < 700.0
+  hold_seat_up(tab)
+}

@@ -4,9 +4,12 @@ import ./monitor { Monitor }
 import ./physics/playground { Playground }
 import ./physics/stunts { Stunt }
 import ./picture/camera { Lens, Pixel }
+import ./picture/trail { Trail }
 
 pub var playground = Playground()
 pub var monitor = Monitor()
+pub var trail = Trail()
+pub var has_played = false
 pub var grip = Grip.throw
 
 // The pointer's hold on the seat, while it has one.
@@ -15,12 +18,14 @@ pub var grab: Grab? = none
 pub fn advance(seconds: F64) {
   impacts = @playground.advance(seconds)
   @monitor.watch(@playground.swing, impacts, @playground.hand is not none)
+  @trail.follow(@playground.swing.seat, seconds)
 }
 
 // This hangs a new swing, and so is the only way to lose a wrap without unwinding it.
 pub fn start_over() {
   @playground = Playground()
   @monitor = Monitor()
+  @trail = Trail()
   @grab = none
 }
 
@@ -30,6 +35,7 @@ pub fn catch_seat(lens: Lens, pointer: Pixel) {
   caught = Grab(@grip, @playground.swing, lens, pointer)
   @playground.hold(caught.hand())
   @grab = caught
+  @has_played = true
 }
 
 pub fn move_hand(lens: Lens, pointer: Pixel, is_sideways: Bool) {
@@ -53,4 +59,5 @@ pub fn drop_seat() {
 pub fn perform(stunt: Stunt) {
   drop_seat()
   @playground.perform(stunt)
+  @has_played = true
 }

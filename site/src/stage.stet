@@ -7,6 +7,7 @@ import ./grab
 import ./picture/apparatus
 import ./picture/brush { Brush }
 import ./picture/camera { Camera }
+import ./picture/hints
 import ./picture/park
 
 var camera = Camera {}
@@ -54,7 +55,19 @@ fn animate(canvas: HTMLCanvasElement) {
     // A hidden tab gets no frames, so a long gap counts as a short one.
     game.advance(min(now - last_frame, 100.0) / 1000.0)
     last_frame = now
-    if fresh_brush(canvas) is some(brush) { apparatus.draw(brush, game.playground) }
+    if fresh_brush(canvas) is some(brush) { draw_swing(brush, now) }
+  }
+}
+
+fn draw_swing(brush: Brush, milliseconds: F64) {
+  seat = game.playground.swing.seat
+  game.trail.draw(brush)
+  apparatus.draw(brush, game.playground)
+  if game.playground.hand is some(hand) { hints.draw_hand(brush, seat, hand) }
+  if (game.grab?.grip else game.grip) == :twist {
+    hints.draw_stirring_guide(brush, seat)
+  } else if not game.has_played {
+    hints.draw_invitation(brush, seat, milliseconds / 1800.0)
   }
 }
 
