@@ -33,12 +33,30 @@ header p { margin: 0.25rem 0 0; font-size: 1.1rem; font-weight: 600 }
 .stage.hovering { cursor: grab }
 .stage.holding { cursor: grabbing }
 
+.tips {
+  position: absolute;
+  inset: auto auto 0 0;
+  margin: 0;
+  padding: 0.15rem 0.75rem;
+  border-start-end-radius: var(--radius);
+  color: var(--paper);
+  background: var(--ink);
+  font-size: 0.8rem;
+}
+
+@media (hover: none), (max-width: 52rem) {
+  .tips { display: none }
+}
+
 aside {
   position: absolute;
   inset: 1rem 1rem auto auto;
   display: grid;
   gap: 0.75rem;
+  grid-auto-rows: max-content;
   width: 18.5rem;
+  max-height: calc(100% - 8rem);
+  overflow-y: auto;
 }
 
 /* A narrow or a short window has no room beside the swing, so everything goes under it. */
@@ -46,12 +64,14 @@ aside {
   main { grid-template-rows: max(58svh, 17rem) auto 1fr; height: auto; min-height: 100dvh }
   main > header { inset: 0.75rem auto auto 1rem }
   h1 { font-size: 1.15rem }
+  header p { font-size: 0.9rem }
 
   aside {
     position: static;
     grid-template-columns: repeat(auto-fit, minmax(17rem, 1fr));
     align-items: start;
     width: auto;
+    max-height: none;
     padding: 0 1rem 1rem;
   }
 }

@@ -135,3 +135,11 @@ test "the page fits a phone, and the seat can be played there" {
   expect tab.bounding_box("Unwind").y < 700.0
   hold_seat_up(tab)
 }
+
+test "the close-up of the bar shows only while a chain is wrapped" {
+  tab = open_playground()
+  expect tab.color_at(css(".swing"), 130.0, 140.0).a == 0
+  tab.press("h")
+  wait(2s)
+  expect tab.color_at(css(".swing"), 130.0, 140.0).a == 255
+}

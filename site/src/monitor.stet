@@ -11,7 +11,7 @@ pub table Rule | text: Str                       | remark: Str {
   spin         | "No spinning over 100 rpm"      | "“I feel ill just watching.”"
   over         | "No throwing it over the bar"   | "“Who did that?”"
   one_chain    | "Especially not just one chain" | "“How is that even possible?”"
-  out_of_reach | "No winding it up three times"  | "“Now nobody can reach it.”"
+  out_of_reach | "No wrapping it three times"    | "“Now nobody can reach it.”"
   mended       | "Do not unwind it yourself"     | "“…Thank you. Don’t do it again.”"
 }
 

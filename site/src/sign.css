@@ -21,6 +21,10 @@ h2 {
 ol { margin: 0.5rem 0 0.2rem; padding: 0 0.5rem 0 2.1rem; font-weight: 600; line-height: 1.55 }
 li { margin: 0 }
 
+@media (max-height: 44rem) {
+  ol { line-height: 1.25 }
+}
+
 /* The line is a background, so that it can be drawn from left to right like a crayon's. */
 s {
   color: #756d70;

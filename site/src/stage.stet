@@ -7,6 +7,7 @@ import ./grab
 import ./picture/apparatus
 import ./picture/brush { Brush }
 import ./picture/camera { Camera }
+import ./picture/closeup
 import ./picture/hints
 import ./picture/park
 
@@ -68,6 +69,11 @@ fn draw_swing(brush: Brush, milliseconds: F64) {
     hints.draw_stirring_guide(brush, seat)
   } else if not game.has_played {
     hints.draw_invitation(brush, seat, milliseconds / 1800.0)
+  }
+
+  chains = game.playground.swing.chains
+  if chains.left.turns != 0 or chains.right.turns != 0 {
+    closeup.draw(brush, game.playground, @camera.width)
   }
 }
 
@@ -149,5 +155,8 @@ pub view Stage() {
       aria-label="The swing"
       on.mount={await animate(element)}
     ></canvas>
+    <p class="tips">
+      "Hold Shift to slide the seat along the bar. Drag the park to look round, and scroll to zoom."
+    </p>
   </div>
 }
