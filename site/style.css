@@ -20,13 +20,17 @@ main {
 
 main > header {
   position: absolute;
-  inset: 1.25rem auto auto 1.5rem;
+  inset: 1rem auto auto 1rem;
+  max-width: calc(100% - 2rem);
+  padding: 0.5rem 0.9rem;
+  border-radius: var(--radius);
+  background: rgb(255 248 234 / 0.92);
   z-index: 1;
   pointer-events: none;
 }
 
-h1 { margin: 0; font-size: 1.6rem; font-weight: 800; line-height: 1.1 }
-header p { margin: 0.25rem 0 0; font-size: 1.1rem; font-weight: 600 }
+h1 { margin: 0; font-size: 1.15rem; font-weight: 800; line-height: 1.1 }
+header p { margin: 0.25rem 0 0; color: #a83322; font-size: 1rem; font-weight: 600 }
 
 .stage { position: relative; overflow: hidden; touch-action: none; user-select: none }
 .stage canvas { position: absolute; inset: 0; width: 100%; height: 100% }
@@ -62,8 +66,8 @@ aside {
 /* A narrow or a short window has no room beside the swing, so everything goes under it. */
 @media (max-width: 64rem), (max-height: 36rem) {
   main { grid-template-rows: max(58svh, 17rem) auto 1fr; height: auto; min-height: 100dvh }
-  main > header { inset: 0.75rem auto auto 1rem }
-  h1 { font-size: 1.15rem }
+  main > header { inset: 0.5rem auto auto 0.5rem; padding: 0.35rem 0.7rem }
+  h1 { font-size: 0.95rem }
   header p { font-size: 0.9rem }
 
   aside {

@@ -14,10 +14,12 @@ pub fn open_playground() -> BrowserTab {
   tab
 }
 
-// Where a point of the playground is on the stage, before the camera has been moved.
+// Where a point of the playground is on the stage. How far the camera has moved in is read from
+// the size of the park.
 pub fn pixel_of(tab: BrowserTab, x: F64, y: F64, z: F64) -> Pixel {
   stage = tab.bounding_box(css(".stage"))
-  Camera { width: stage.width, height: stage.height }.lens().project(vec3(x, y, z))
+  closeness = tab.bounding_box(css(".park")).width / stage.width
+  Camera { width: stage.width, height: stage.height, closeness }.lens().project(vec3(x, y, z))
 }
 
 pub fn shows_seat_at(tab: BrowserTab, x: F64, y: F64, z: F64) -> Bool {
@@ -36,11 +38,18 @@ pub fn catch_resting_seat(tab: BrowserTab) {
   tab.pointer_down()
 }
 
+// The camera backs off as the seat is raised, so this corrects its aim, as a person would.
+pub fn carry_to(tab: BrowserTab, x: F64, y: F64, z: F64) {
+  for _ in 0..3 {
+    point_to(tab, x, y, z)
+    wait(500ms)
+  }
+}
+
 // Catches the seat and holds it out in front, 1.5 m up.
 fn hold_seat_up(tab: BrowserTab) {
   catch_resting_seat(tab)
-  point_to(tab, 0.0, 1.5, -1.0)
-  wait(600ms)
+  carry_to(tab, 0.0, 1.5, -1.0)
   expect shows_seat_at(tab, 0.0, 1.5, -1.0)
 }
 
@@ -65,9 +74,8 @@ test "with Shift, the seat slides along the bar" {
   tab = open_playground()
   catch_resting_seat(tab)
   tab.key_down("shift")
-  point_to(tab, 0.8, 1.2, 0.0)
-  wait(600ms)
-  expect shows_seat_at(tab, 0.8, 1.2, 0.0)
+  carry_to(tab, -0.9, 0.9, 0.0)
+  expect shows_seat_at(tab, -0.9, 0.9, 0.0)
 }
 
 test "a stunt's key takes the seat out of the pointer's hand" {
@@ -84,6 +92,8 @@ test "a stunt's key takes the seat out of the pointer's hand" {
 
 test "a second finger doesn't steal the seat, and a touch that's interrupted drops it" {
   tab = open_playground()
+  tab.set_reduced_motion(true)
+  wait(200ms)
   (start, lifted) = (pixel_of(tab, 0.0, resting_height, 0.0), pixel_of(tab, 0.0, 1.5, -1.0))
   tab.finger_down(css(".stage"), start.x, start.y)
   tab.finger_move(css(".stage"), lifted.x, lifted.y)
@@ -99,6 +109,8 @@ test "a second finger doesn't steal the seat, and a touch that's interrupted dro
 
 test "dragging the background turns the view, and leaves the seat alone" {
   tab = open_playground()
+  tab.set_reduced_motion(true)
+  wait(200ms)
   roof = pixel_of(tab, -2.75, 3.2, 0.0)
   before = tab.color_at(css(".park"), roof.x, roof.y)
   tab.point_at(css(".stage"), 700.0, 120.0)
@@ -108,6 +120,17 @@ test "dragging the background turns the view, and leaves the seat alone" {
   wait(200ms)
   expect before.r < 100 and tab.color_at(css(".park"), roof.x, roof.y).r > 150
   expect shows_seat_at(tab, 0.0, resting_height, 0.0)
+}
+
+test "the camera backs off for a throw, unless motion is to be reduced" {
+  is_reduced = each(false, true)
+  tab = open_playground()
+  tab.set_reduced_motion(is_reduced)
+  wait(200ms)
+  expect tab.bounding_box(css(".park")).width.is_near(if is_reduced { 1280.0 } else { 1792.0 }, 1.0)
+  tab.press("h")
+  wait(1400ms)
+  expect tab.bounding_box(css(".park")).width < 1300.0
 }
 
 test "the number keys choose a grip" {
@@ -121,10 +144,10 @@ test "the number keys choose a grip" {
 test "the invitation to grab the seat goes once it has been grabbed" {
   tab = open_playground()
   seat = pixel_of(tab, 0.0, resting_height, 0.0)
-  expect tab.color_at(css(".swing"), seat.x + 130.0, seat.y - 11.0).a == 255
+  expect tab.color_at(css(".swing"), seat.x + 155.0, seat.y - 11.0).a == 255
   catch_resting_seat(tab)
   wait(200ms)
-  expect tab.color_at(css(".swing"), seat.x + 130.0, seat.y - 11.0).a == 0
+  expect tab.color_at(css(".swing"), seat.x + 155.0, seat.y - 11.0).a == 0
 }
 
 test "the page fits a phone, and the seat can be played there" {

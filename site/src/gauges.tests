@@ -1,5 +1,5 @@
 import test_tabs { BrowserTab, becomes_true, css, wait }
-import ./app { catch_resting_seat, open_playground, pixel_of, point_to, shows_seat_at }
+import ./app { carry_to, catch_resting_seat, open_playground, pixel_of, point_to, shows_seat_at }
 
 with test_tabs
 
@@ -20,7 +20,8 @@ fn drag_round(tab: BrowserTab, from: Int, to: Int) {
     wait(100ms)
   }
 
-  wait(600ms)
+  end = F64(to).to_radians()
+  carry_to(tab, 0.0, 2.55 - end.cos(), -end.sin())
 }
 
 // Sweeps the pointer forward from the resting seat at this many meters a second, and lets go.

@@ -21,7 +21,7 @@ const stirring_radius = 30.0
 
 // A pointer is much easier to fling than a seat, so only a share of its speed past this one counts.
 const easy_speed = 7.0
-const hard_share = 0.45
+const hard_share = 0.5
 
 pub fn is_on_seat(swing: Swing, lens: Lens, pointer: Pixel) -> Bool {
   reach = max(catching_reach * lens.scale_at(swing.seat.position), least_catching_pixels)
@@ -31,6 +31,7 @@ pub fn is_on_seat(swing: Swing, lens: Lens, pointer: Pixel) -> Bool {
 pub type Grab {
   pub readonly grip: Grip,
   pub readonly pointer: Pixel,
+  pub readonly is_sideways: Bool = false,
   // From the pointer to the seat's middle, so that the seat doesn't jump when it's caught.
   shift: Pixel,
   goal: Vector,
@@ -72,6 +73,7 @@ pub fn Grab.move(edit self, swing: Swing, lens: Lens, pointer: Pixel, is_sideway
   }
 
   @pointer = pointer
+  @is_sideways = is_sideways
 }
 
 // A throw stays in the plane that a swing is meant to move in. A shove stays flat to the screen,

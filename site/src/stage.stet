@@ -6,7 +6,7 @@ import ./game
 import ./grab
 import ./picture/apparatus
 import ./picture/brush { Brush }
-import ./picture/camera { Camera }
+import ./picture/camera { Camera, closest }
 import ./picture/closeup
 import ./picture/hints
 import ./picture/park
@@ -21,43 +21,60 @@ var pointers = gestures.Pointers.new()
 var holder = 0
 var flick = gestures.Flick.new()
 
-// Fits a canvas to the camera's size and the screen's sharpness, and wipes it.
-fn fresh_brush(canvas: HTMLCanvasElement) -> Brush? {
+// Fits a canvas to a camera, with this many of its pixels to each of the page's, and wipes it.
+fn fresh_brush(canvas: HTMLCanvasElement, seen_by: Camera, ratio: F64) -> Brush? {
   pen = try canvas.get_context("2d")
-  ratio = min(window.device_pixel_ratio, 2.0)
-  (width, height) = (
-    (@camera.width * ratio).to_int_clamped(1, 8192),
-    (@camera.height * ratio).to_int_clamped(1, 8192),
-  )
+  width = (seen_by.width * ratio).to_int_clamped(1, 8192)
+  height = (seen_by.height * ratio).to_int_clamped(1, 8192)
   if canvas.width != width { canvas.width = width }
   if canvas.height != height { canvas.height = height }
-  pen.set_transform(ratio, 0, 0, ratio, 0, 0)
-  pen.clear_rect(0, 0, @camera.width, @camera.height)
-  Brush { pen, lens: @camera.lens() }
+  pen.set_transform(F64(width) / seen_by.width, 0, 0, F64(height) / seen_by.height, 0, 0)
+  pen.clear_rect(0, 0, seen_by.width, seen_by.height)
+  Brush { pen, lens: seen_by.lens() }
 }
 
+// The park takes too long to paint at every frame. So it's painted from the widest view, with
+// pixels to spare, and CSS enlarges it as the camera moves in.
 fn keep_park_painted(canvas: HTMLCanvasElement) {
   var painted: Camera? = none
   loop {
     _ = await Window.next_frame()
-    @camera.width = F64(canvas.client_width)
-    @camera.height = F64(canvas.client_height)
-    if painted == @camera { continue }
-    painted = @camera
-    if fresh_brush(canvas) is some(brush) { park.draw(brush, @camera.width, @camera.height) }
+    @camera.width = F64(max(canvas.client_width, 1))
+    @camera.height = F64(max(canvas.client_height, 1))
+    widest = Camera { ..@camera, closeness: 1.0 }
+    if painted == widest { continue }
+    painted = widest
+    ratio = min(window.device_pixel_ratio * closest, 2.0)
+    if fresh_brush(canvas, widest, ratio) is some(brush) {
+      park.draw(brush, widest.width, widest.height)
+    }
   }
 }
 
 fn animate(canvas: HTMLCanvasElement) {
+  calm = window.match_media("(prefers-reduced-motion: reduce)")
   var last_frame = await Window.next_frame()
   loop {
     now = await Window.next_frame()
 
     // A hidden tab gets no frames, so a long gap counts as a short one.
-    game.advance(min(now - last_frame, 100.0) / 1000.0)
+    seconds = min(now - last_frame, 100.0) / 1000.0
     last_frame = now
-    if fresh_brush(canvas) is some(brush) { draw_swing(brush, now) }
+    game.advance(seconds)
+    if calm.matches { @camera.closeness = 1.0 } else { follow_swing(seconds) }
+    ratio = min(window.device_pixel_ratio, 2.0)
+    if fresh_brush(canvas, @camera, ratio) is some(brush) { draw_swing(brush, now) }
   }
+}
+
+// While the seat is held the camera only backs off, and the seat stays under the pointer as it
+// does.
+fn follow_swing(seconds: F64) {
+  before = @camera.closeness
+  @camera.make_room(game.playground.swing.sweep(), seconds)
+  held = game.grab else return
+  @camera.closeness = min(@camera.closeness, before)
+  game.move_hand(@camera.lens(), held.pointer, held.is_sideways)
 }
 
 fn draw_swing(brush: Brush, milliseconds: F64) {
@@ -148,7 +165,13 @@ pub view Stage() {
       look_around(gestures.wheel(event, always_zooms: true))
     }
   >
-    <canvas class="park" aria-hidden="true" on.mount={await keep_park_painted(element)}></canvas>
+    <canvas
+      class="park"
+      aria-hidden="true"
+      style.scale={@camera.closeness}
+      style.transform-origin="50% {@camera.anchor().y}px"
+      on.mount={await keep_park_painted(element)}
+    ></canvas>
     <canvas
       class="swing"
       role="img"

@@ -2,11 +2,9 @@
 // stunt can't do anything that a player couldn't.
 import math { tau }
 import vectors { vec3 }
-import ../rules/chains { Side, to_meters }
 import ./frame { Vector, forward, radians, rightward }
 import ./hand { Hand, within_twist_limit }
 import ./swing { Swing, gravity, step_seconds }
-import ./seat
 
 pub table Stunt | label: Str      | shortcut: Str {
   push          | "Push"          | "p"
@@ -67,14 +65,8 @@ fn is_wound_to(swing: Swing, angle: F64) -> Bool {
   radians(swing.chains.twist.angle()).is_near(angle, 0.1) and swing.twist_speed().abs() < 0.3
 }
 
-// How far from the bar the seat hangs, on the shorter of its chains.
-fn reach(swing: Swing) -> F64 {
-  hanging = min(swing.chains.lengths(:left).hanging, swing.chains.lengths(:right).hanging)
-  to_meters(hanging) + seat.hook_rise
-}
-
 // A short chain goes round again more easily, so it gets less, and each hurl makes one wrap.
-fn hurling_power(swing: Swing) -> F64 { 3.0 + 1.5 * reach(swing) }
+fn hurling_power(swing: Swing) -> F64 { 3.0 + 1.5 * swing.reach() }
 
 // `power` is the speed squared over gravity and reach. With no drag, 2 would lift the seat level
 // with the bar, and 5 would keep it taut over the top. `slant` is how far to the left it starts, as
@@ -82,7 +74,7 @@ fn hurling_power(swing: Swing) -> F64 { 3.0 + 1.5 * reach(swing) }
 data Throw { direction: F64, power: F64, slant: F64 = 0.0 }
 
 fn Performance.throw(self, edit swing: Swing, throw: Throw) -> Hand? {
-  radius = reach(swing) + 0.1
+  radius = swing.reach() + 0.1
   angle = -0.45 * throw.direction
   if @seconds < drawing_back_seconds {
     start = frame.around_bar(-throw.slant * radius, angle, radius)
@@ -96,7 +88,7 @@ fn Performance.throw(self, edit swing: Swing, throw: Throw) -> Hand? {
 
 // A twisted seat that's tight against the bar is worked loose, by untwisting and carrying in turn.
 fn Performance.unwind(self, swing: Swing) -> Hand? {
-  is_wedged = swing.chains.twist.turns != 0 and reach(swing) < 0.45
+  is_wedged = swing.chains.twist.turns != 0 and swing.reach() < 0.45
   if is_wedged and @seconds.floor_mod(2.0) > 1.0 { :winding(0.0) } else { carry_back(swing) }
 }
 
@@ -111,7 +103,7 @@ fn carry_back(swing: Swing) -> Hand? {
 
   bearing = radians(frame.place_of(swing.seat.position).bearing()) - wound.clamp(-0.6, 0.6)
   if left.turns == right.turns or wound.abs() < 2.0 {
-    return :carrying(frame.around_bar(0.0, bearing, (reach(swing) * 0.85).clamp(0.35, 1.2)))
+    return :carrying(frame.around_bar(0.0, bearing, (swing.reach() * 0.85).clamp(0.35, 1.2)))
   }
 
   :carrying(frame.around_bar(0.35, bearing, 0.55))

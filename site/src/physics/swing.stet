@@ -1,9 +1,9 @@
 // The swing's motion, a small step at a time.
-import ../rules/chains { Chains, Side }
+import ../rules/chains { Chains, Side, to_meters }
 import ./contacts
 import ./frame { Vector, across, limited }
 import ./rigging { Rigging }
-import ./seat { Limit, Seat }
+import ./seat { Limit, Seat, hook_rise }
 
 pub const step_seconds = 1.0 / 480.0
 pub const gravity = 9.8
@@ -42,6 +42,19 @@ pub fn Swing.slack(self, side: Side) -> F64 { @rigging().slack(@chains, @seat.ho
 
 pub fn Swing.is_within_reach(self) -> Bool {
   @slack(:left) >= -most_stretch and @slack(:right) >= -most_stretch
+}
+
+// How far from the bar the seat hangs, on the shorter of its chains.
+pub fn Swing.reach(self) -> F64 {
+  to_meters(min(@chains.lengths(:left).hanging, @chains.lengths(:right).hanging)) + hook_rise
+}
+
+// About how far out from under the bar the seat has the energy to swing.
+pub fn Swing.sweep(self) -> F64 {
+  reach = @reach()
+  peak = @seat.position.y + @seat.velocity.length_squared() / (2.0 * gravity)
+  rise = max(peak - (frame.bar_height - reach), 0.0)
+  min((2.0 * reach * rise).sqrt(), reach)
 }
 
 // How fast the chains are twisting, in radians a second.
