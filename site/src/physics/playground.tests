@@ -93,3 +93,20 @@ test "unwinding doesn't stop early, when the seat is still for a moment at the t
   for _ in 0..5 { play(edit playground, :push, 0.0) }
   expect_full_length(edit playground)
 }
+
+fn fastest_twisting(edit playground: Playground, seconds: Int) -> F64 {
+  var fastest = 0.0
+  for _ in 0..seconds * 50 {
+    playground.advance(0.02)
+    fastest = max(fastest, playground.swing.twist_speed().abs())
+  }
+
+  fastest
+}
+
+test "after straight hurls, the seat's wobble dies away" {
+  var playground = Playground()
+  for _ in 0..3 { play(edit playground, :hurl, 3.0) }
+  playground.advance(4.0)
+  expect fastest_twisting(edit playground, 10) < 5.0
+}

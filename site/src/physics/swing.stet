@@ -23,7 +23,11 @@ const air_drag = 0.017
 
 // Links knock against the bar as they're wound on, which takes this share for each radian.
 const wrapping_drag = 0.03
+
+// The share of its spin that the seat loses each second. It loses more for each meter that it
+// flies, or the beat of a big swing would pump the least wobble into a wild one.
 const spin_drag = 0.1
+const wobble_drag = 0.6
 const rocking_drag = 5.0
 
 // How fast the seat struck the end of a chain, or something solid, in meters a second.
@@ -141,5 +145,7 @@ fn Swing.slow_down(edit self, rigging: Rigging) {
   // The hooks rub when the seat rocks in them, but it twists almost freely.
   spin = @seat.spin()
   rocking = across(spin - orbit, rigging.spine)
-  @seat.set_spin(spin - (spin * spin_drag + rocking * rocking_drag) * step_seconds)
+  twisting =
+    (spin - orbit) * (spin_drag + wobble_drag * across(@seat.velocity, rigging.spine).length())
+  @seat.set_spin(spin - (twisting + rocking * rocking_drag) * step_seconds)
 }
