@@ -166,3 +166,11 @@ test "the close-up of the bar shows only while a chain is wrapped" {
   wait(2s)
   expect tab.color_at(css(".swing"), 130.0, 140.0).a == 255
 }
+
+test "the sound can be turned off and on" {
+  tab = open_playground()
+  tab.click("Sound")
+  expect tab.attribute("Sound", "aria-pressed") == "false"
+  tab.click("Sound")
+  expect tab.attribute("Sound", "aria-pressed") == "true"
+}

@@ -7,12 +7,12 @@
 }
 
 .grips, .stunts { display: flex; flex-wrap: wrap; gap: 0.4rem; align-items: center }
-.advice { margin: 0 0 0 0.5rem }
+.advice { flex: 1; margin: 0 0 0 0.5rem }
 
 button { font-weight: 600 }
 .stunts button { flex: auto }
 
-button[aria-pressed="true"], button.running { color: var(--paper); background: var(--ink) }
+.segmented [aria-pressed="true"], button.running { color: var(--paper); background: var(--ink) }
 
 kbd {
   min-width: 0;

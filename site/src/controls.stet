@@ -1,8 +1,10 @@
 // The buttons under the playground, and the keys that do the same.
+import icons { Icon }
 import widgets/shortcuts
 import ./game
 import ./grab { Grip }
 import ./physics/stunts { Stunt }
+import ./sound
 
 type Order = grip(Grip) | stunt(Stunt)
 
@@ -46,6 +48,14 @@ pub view Controls() {
         }
       </div>
       <p class="advice">{game.grip.advice}</p>
+      <button
+        class="sound ghost icon"
+        aria-label="Sound"
+        aria-pressed={sound.is_on}
+        on.click={sound.toggle()}
+      >
+        <Icon name={if sound.is_on { icons.volume_2 } else { icons.volume_x }}/>
+      </button>
     </div>
     <div class="stunts" role="group" aria-label="Stunts">
       for stunt in Stunt.all {

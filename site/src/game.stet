@@ -1,10 +1,12 @@
 // The page's state, and what can be done to it.
 import ./grab { Grab, Grip }
 import ./monitor { Monitor }
+import ./noises
 import ./physics/playground { Playground }
 import ./physics/stunts { Stunt }
 import ./picture/camera { Lens, Pixel }
 import ./picture/trail { Trail }
+import ./sound
 
 pub var playground = Playground()
 pub var monitor = Monitor()
@@ -16,9 +18,12 @@ pub var grip = Grip.throw
 pub var grab: Grab? = none
 
 pub fn advance(seconds: F64) {
+  (before, broken_before) = (@playground.swing, @monitor.broken.size)
   impacts = @playground.advance(seconds)
   @monitor.watch(@playground.swing, impacts, @playground.hand is not none)
   @trail.follow(@playground.swing.seat, seconds)
+  for noise in noises.between(before, @playground.swing, impacts) { sound.play(noise) }
+  if @monitor.broken.size > broken_before { sound.play(:whistle) }
 }
 
 // This hangs a new swing, and so is the only way to lose a wrap without unwinding it.
