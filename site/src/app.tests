@@ -174,3 +174,28 @@ test "the sound can be turned off and on" {
   tab.click("Sound")
   expect tab.attribute("Sound", "aria-pressed") == "true"
 }
+
+test "leaving the window drops the seat" {
+  tab = open_playground()
+  hold_seat_up(tab)
+  tab.hide()
+  tab.show()
+  wait(400ms)
+  expect tab.count(css(".holding")) == 0
+}
+
+test "a key that's held down doesn't keep restarting its stunt" {
+  tab = open_playground()
+  tab.key_down("h")
+  for _ in 0..8 {
+    wait(250ms)
+    tab.key_repeat("h")
+  }
+
+  expect tab.texts(css(".count strong")) == ["+1", "+1"]
+}
+
+test "clicking and typing at random breaks nothing" {
+  set_time_limit(180s)
+  open_playground().run_random_steps(25)
+}

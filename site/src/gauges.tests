@@ -10,6 +10,10 @@ fn lengths(tab: BrowserTab) -> List<Text> { tab.texts(css(".chain dd")) }
 
 fn twist(tab: BrowserTab) -> Text { tab.texts(css(".spin dd"))[0] }
 
+fn share_of_bar(tab: BrowserTab, part: Str) -> F64 {
+  tab.bounding_box(css(".left span.{part}")).width / tab.bounding_box(css(".left .length")).width
+}
+
 const full_length: List<Text> = ["180 cm", "0 cm", "0 cm", "180 cm", "0 cm", "0 cm"]
 
 // Drags the seat round the bar, a meter from it, between two angles forward from straight down.
@@ -51,6 +55,7 @@ test "a wrap counts only once the seat is over the bar, and carrying it back und
   drag_round(tab, -170, -360)
   expect wraps(tab) == ["−1 wrap", "−1 wrap"]
   expect lengths(tab) == ["153 cm", "27 cm", "0 cm", "153 cm", "27 cm", "0 cm"]
+  expect (share_of_bar(tab, "wrapped") * 180.0).is_near(27.0, 0.5)
   drag_round(tab, -360, 0)
   expect wraps(tab) == ["0 wraps", "0 wraps"] and lengths(tab) == full_length
 }
@@ -107,6 +112,26 @@ test "stirring twists the chains and lifts the seat, which then spins back past 
   expect twist(tab) == "3.5 turns clockwise"
   expect lengths(tab) == ["159 cm", "0 cm", "21 cm", "159 cm", "0 cm", "21 cm"]
   expect shows_seat_at(tab, 0.0, 0.833, 0.0)
+  expect (share_of_bar(tab, "twisted") * 180.0).is_near(21.0, 0.5)
   tab.pointer_up()
   expect becomes_true(8s, () => twist(tab) == "2.0 turns counterclockwise")
+}
+
+// The hand winds at up to 15 radians a second, which is 143 turns a minute.
+test "the spin is shown in turns a minute" {
+  tab = open_playground()
+  tab.click("Wind up")
+  wait(1500ms)
+  expect tab.texts(css(".spin dd"))[1] is "141 rpm" | "142 rpm" | "143 rpm"
+}
+
+test "the Shove grip sends the seat sideways and turns it" {
+  tab = open_playground()
+  tab.click("Shove")
+  catch_resting_seat(tab)
+  carry_to(tab, 0.6, 1.0, -0.64)
+  expect shows_seat_at(tab, 0.6, 1.0, -0.64) and twist(tab) != "None"
+  tab.pointer_up()
+  wait(300ms)
+  expect tab.texts(css("s")) == ["No swinging crooked"]
 }
