@@ -3,7 +3,7 @@
 import math { tau }
 import ../rules/chains { Side, to_meters }
 import ./frame { Vector, across, limited, radians, rightward, upward }
-import ./swing { Swing, gravity, step_seconds, top_speed }
+import ./swing { Swing, gravity, is_unmoved, step_seconds, top_speed }
 
 const stiffness = 700.0
 const damping = 48.0
@@ -22,6 +22,8 @@ pub type Hand =
   | winding(angle: F64)
 
 pub fn Hand.act(self, edit swing: Swing) {
+  claim is_unmoved(old swing, swing)
+
   match self {
     :carrying(goal) => carry(edit swing, goal, rightward)
     :dragging(goal, end) => {
@@ -68,6 +70,8 @@ pub fn within_twist_limit(swing: Swing, angle: F64) -> F64 {
 // Lets go of the seat at this velocity. An arm follows the arc of taut chains, so most of a throw
 // that's aimed outward is turned along the arc, and not wasted against them.
 pub fn throw(edit swing: Swing, velocity: Vector) {
+  claim is_unmoved(old swing, swing)
+
   rigging = swing.rigging()
   is_taut = min(swing.slack(:left), swing.slack(:right)) < 0.05
   along_arc = across(velocity, rigging.spine)

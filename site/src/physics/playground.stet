@@ -4,7 +4,7 @@ import ./droop { Droop }
 import ./frame { Vector }
 import ./hand { Hand }
 import ./stunts { Performance, Stunt }
-import ./swing { Impacts, Swing, step_seconds }
+import ./swing { Impacts, Swing, is_counted, step_seconds }
 
 pub type Playground {
   pub readonly swing: Swing,
@@ -47,6 +47,10 @@ pub fn Playground.advance(edit self, seconds: F64) -> ignorable Impacts {
 }
 
 fn Playground.step(edit self) -> Impacts {
+  // No stunt or hand can get round the rules that the swing keeps.
+  claim is_counted(old @swing, @swing)
+  claim if (old @swing).is_within_reach() { @swing.is_within_reach() }
+
   if edit @performance is some(performance) {
     @hand = performance.step(edit @swing)
     if @hand is none { @performance = none }

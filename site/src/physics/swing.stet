@@ -1,5 +1,6 @@
 // The swing's motion, a small step at a time.
 import ../rules/chains { Chains, Side, to_meters }
+import ../rules/winding
 import ./contacts
 import ./frame { Vector, across, limited }
 import ./rigging { Rigging }
@@ -64,7 +65,26 @@ pub fn Swing.sweep(self) -> F64 {
 // How fast the chains are twisting, in radians a second.
 pub fn Swing.twist_speed(self) -> F64 { @seat.spin().dot(@rigging().spine) }
 
+// Either the seat hasn't moved, or each chain's count has followed its own hook.
+pub spec fn is_counted(before: Swing, after: Swing) -> Bool {
+  is_unmoved(before, after) or every side: Side { has_followed(before.chains, after, side) }
+}
+
+pub spec fn is_unmoved(before: Swing, after: Swing) -> Bool {
+  after.chains == before.chains
+    and identical(after.seat.position, before.seat.position)
+    and identical(after.seat.rotation, before.seat.rotation)
+}
+
+spec fn has_followed(before: Chains, after: Swing, side: Side) -> Bool {
+  (from, to, hook) = (before.winding(side), after.chains.winding(side), after.seat.hook(side))
+  misses = from.turns == 0 and frame.leans_past_end(side, hook)
+  to.place == frame.place_of(hook)
+    and to.turns == from.turns + (if misses { 0 } else { winding.crossing(from.place, to.place) })
+}
+
 pub fn Swing.step(edit self) -> Impacts {
+  claim is_counted(old self, self)
   claim if (old self).is_within_reach() { @is_within_reach() }
 
   impacts = @feel_forces()
@@ -83,9 +103,7 @@ pub fn Swing.step(edit self) -> Impacts {
 
 // Changes the seat's speed and spin, but not yet its place.
 fn Swing.feel_forces(edit self) -> Impacts {
-  claim @chains == old @chains
-  claim identical(@seat.position, old @seat.position)
-    and identical(@seat.rotation, old @seat.rotation)
+  claim is_unmoved(old self, self)
 
   rigging = @rigging()
   @seat.velocity -= frame.upward * (gravity * step_seconds)
@@ -109,6 +127,9 @@ fn Swing.hardest(self, limits: [Limit]) -> F64 {
 // bar. So a seat that has gone too far is reeled in, if nothing's in its way.
 fn Swing.moved_to(self, take seat: Seat) -> Swing? {
   claim if result is some(next) { next.is_within_reach() }
+  claim if result is some(next) {
+    every side: Side { has_followed(@chains, next, side) }
+  }
 
   for _ in 0..reeling_tries {
     var next = Swing { seat, chains: @chains }
