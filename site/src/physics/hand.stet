@@ -73,7 +73,7 @@ pub fn throw(edit swing: Swing, velocity: Vector) {
   claim is_unmoved(old swing, swing)
 
   rigging = swing.rigging()
-  is_taut = min(swing.slack(:left), swing.slack(:right)) < 0.05
+  is_taut = swing.least_slack() < 0.05
   along_arc = across(velocity, rigging.spine)
   is_outward = is_taut and velocity.dot(rigging.spine) > 0.0
   aimed = if is_outward { limited(along_arc * 1.6, velocity.length()) } else { velocity }

@@ -1,3 +1,6 @@
+import random
+import vectors { vec3 }
+import ./frame
 import ./swing { expect_lawful_step, wraps }
 
 // Does a stunt to its end and then waits, and checks every step against the rules.
@@ -109,4 +112,31 @@ test "after straight hurls, the seat's wobble dies away" {
   for _ in 0..3 { play(edit playground, :hurl, 3.0) }
   playground.advance(4.0)
   expect fastest_twisting(edit playground, 10) < 5.0
+}
+
+// Up to nine stunts and wild throws, one after another.
+fn after_rough_play(seed: u64) -> Playground {
+  var chance = random.new(seed), playground = Playground()
+  for _ in 0..=chance.below(9) {
+    if chance.below(3) == 0 {
+      playground.perform(Stunt.all[chance.below(7)])
+    } else {
+      playground.hold(:carrying(within(edit chance, vec3(1.0, 1.75, 2.0)) + frame.upward * 1.75))
+      playground.advance(0.5)
+      playground.let_go(within(edit chance, vec3(6.0, 12.0, 16.0)))
+    }
+
+    playground.advance(chance.float() * 4.0)
+  }
+
+  playground
+}
+
+fn within(edit chance: random.Rng, most: Vector) -> Vector {
+  (vec3(chance.float(), chance.float(), chance.float()) * 2.0 - vec3(1.0, 1.0, 1.0)).times(most)
+}
+
+test "rough play that once wedged the seat against the bar can be unwound" {
+  var playground = after_rough_play(each(138, 530, 902, 1522, 2334, 2562, 4868))
+  expect_full_length(edit playground)
 }

@@ -7,6 +7,7 @@ import ../rules/winding { Place }
 
 // Very near an axis, a tiny move is a large angle. No lever is taken to be shorter than this.
 const shortest_lever = 0.005
+const shortest_spine = 0.16
 
 // Half of the line from the left chain to the right one, at the top or the bottom, as it's seen
 // along the spine.
@@ -83,6 +84,14 @@ pub fn Rigging.limit(self, chains: Chains, seat: Seat, side: Side) -> Limit {
     @add_braid(edit limit, seat, span, F64(chains.twist.turns).sign())
   }
 
+  limit
+}
+
+// The chains bunch up between the seat and the bar, and keep the spine from shrinking to nothing.
+// Without this it could flip end for end, and leave the seat wedged for good.
+pub fn Rigging.bunching(self, seat: Seat) -> Limit {
+  var limit = Limit { gap: max(@length - shortest_spine, 0.0), push: frame.zero, turn: frame.zero }
+  pull(edit limit, seat, @top + @spine * @length, @spine)
   limit
 }
 

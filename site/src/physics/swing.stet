@@ -45,6 +45,8 @@ pub fn Swing.rigging(self) -> Rigging { Rigging(@chains, @seat) }
 // How much of a chain is loose, in meters.
 pub fn Swing.slack(self, side: Side) -> F64 { @rigging().slack(@chains, @seat.hook(side), side) }
 
+pub fn Swing.least_slack(self) -> F64 { min(@slack(:left), @slack(:right)) }
+
 pub fn Swing.is_within_reach(self) -> Bool {
   @slack(:left) >= -most_stretch and @slack(:right) >= -most_stretch
 }
@@ -98,7 +100,28 @@ pub fn Swing.step(edit self) -> Impacts {
   // The chains have run out, so the seat is snagged where it was.
   @seat.velocity = frame.zero
   @seat.angular_momentum = frame.zero
+  if @loosened() is some(next) { self = next }
   impacts
+}
+
+// The swing after a small shake that gives its tighter chain more slack, if there is one.
+fn Swing.loosened(self) -> Swing? {
+  claim if result is some(next) { next.is_within_reach() }
+  claim if result is some(next) {
+    every side: Side { has_followed(@chains, next, side) }
+  }
+
+  for axis in [frame.upward, frame.forward, frame.rightward] {
+    for stride in [-reeling_stride, reeling_stride] {
+      next = @moved_to(Seat { ..@seat, position: @seat.position + axis * stride }) else continue
+      if next.least_slack() > @least_slack() + stride.abs() / 4.0
+          and not contacts.is_buried(next.seat) {
+        return next
+      }
+    }
+  }
+
+  none
 }
 
 // Changes the seat's speed and spin, but not yet its place.
@@ -112,7 +135,10 @@ fn Swing.feel_forces(edit self) -> Impacts {
   tethers = Side.all.map(side => rigging.limit(@chains, @seat, side))
   solids = contacts.limits(@seat)
   impacts = Impacts { jerk: @hardest(tethers), knock: @hardest(solids) }
-  @seat.obey(tethers + solids, step_seconds)
+
+  // Where the limits can't all be met, the later ones win.
+  limits: List<Limit> = [rigging.bunching(@seat)]
+  @seat.obey(limits + tethers + solids, step_seconds)
   @seat.velocity = limited(@seat.velocity, top_speed)
   @seat.set_spin(limited(@seat.spin(), top_spin))
   impacts
