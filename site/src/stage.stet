@@ -1,17 +1,11 @@
-// The canvases that the playground is drawn on, the camera that looks at it, and the pointer.
+// The part of the page that shows the playground, and what pointers do there.
 import browser
 import vectors { vec2 }
 import extra/gestures
 import ./game
 import ./grab
-import ./picture/apparatus
-import ./picture/brush { Brush }
-import ./picture/camera { Camera, closest }
-import ./picture/closeup
-import ./picture/hints
-import ./picture/park
+import ./screen { animate, keep_park_painted, look_around }
 
-var camera = Camera {}
 var is_hovering = false
 
 // The pointers that are moving the camera.
@@ -21,79 +15,6 @@ var pointers = gestures.Pointers.new()
 var holder = 0
 var flick = gestures.Flick.new()
 
-// Fits a canvas to a camera, with this many of its pixels to each of the page's, and wipes it.
-fn fresh_brush(canvas: HTMLCanvasElement, seen_by: Camera, ratio: F64) -> Brush? {
-  pen = try canvas.get_context("2d")
-  width = (seen_by.width * ratio).to_int_clamped(1, 8192)
-  height = (seen_by.height * ratio).to_int_clamped(1, 8192)
-  if canvas.width != width { canvas.width = width }
-  if canvas.height != height { canvas.height = height }
-  pen.set_transform(F64(width) / seen_by.width, 0, 0, F64(height) / seen_by.height, 0, 0)
-  pen.clear_rect(0, 0, seen_by.width, seen_by.height)
-  Brush { pen, lens: seen_by.lens() }
-}
-
-// The park takes too long to paint at every frame. So it's painted from the widest view, with
-// pixels to spare, and CSS enlarges it as the camera moves in.
-fn keep_park_painted(canvas: HTMLCanvasElement) {
-  var painted: Camera? = none
-  loop {
-    _ = await Window.next_frame()
-    @camera.width = F64(max(canvas.client_width, 1))
-    @camera.height = F64(max(canvas.client_height, 1))
-    widest = Camera { ..@camera, closeness: 1.0 }
-    if painted == widest { continue }
-    painted = widest
-    ratio = min(window.device_pixel_ratio * closest, 2.0)
-    if fresh_brush(canvas, widest, ratio) is some(brush) {
-      park.draw(brush, widest.width, widest.height)
-    }
-  }
-}
-
-fn animate(canvas: HTMLCanvasElement) {
-  calm = window.match_media("(prefers-reduced-motion: reduce)")
-  var last_frame = await Window.next_frame()
-  loop {
-    now = await Window.next_frame()
-
-    // A hidden tab gets no frames, so a long gap counts as a short one.
-    seconds = min(now - last_frame, 100.0) / 1000.0
-    last_frame = now
-    game.advance(seconds)
-    if calm.matches { @camera.closeness = 1.0 } else { follow_swing(seconds) }
-    ratio = min(window.device_pixel_ratio, 2.0)
-    if fresh_brush(canvas, @camera, ratio) is some(brush) { draw_swing(brush, now) }
-  }
-}
-
-// While the seat is held the camera only backs off, and the seat stays under the pointer as it
-// does.
-fn follow_swing(seconds: F64) {
-  before = @camera.closeness
-  @camera.make_room(game.playground.swing.sweep(), seconds)
-  held = game.grab else return
-  @camera.closeness = min(@camera.closeness, before)
-  game.move_hand(@camera.lens(), held.pointer, held.is_sideways)
-}
-
-fn draw_swing(brush: Brush, milliseconds: F64) {
-  seat = game.playground.swing.seat
-  game.trail.draw(brush)
-  apparatus.draw(brush, game.playground)
-  if game.playground.hand is some(hand) { hints.draw_hand(brush, seat, hand) }
-  if (game.grab?.grip else game.grip) == :twist {
-    hints.draw_stirring_guide(brush, seat)
-  } else if not game.has_played {
-    hints.draw_invitation(brush, seat, milliseconds / 1800.0)
-  }
-
-  chains = game.playground.swing.chains
-  if chains.left.turns != 0 or chains.right.turns != 0 {
-    closeup.draw(brush, game.playground, @camera.width)
-  }
-}
-
 fn press(event: PointerEvent) {
   if event.button != 0 or game.grab is not none { return }
   if @pointers.count() > 0 or not is_over_seat(event) {
@@ -101,7 +22,7 @@ fn press(event: PointerEvent) {
     return
   }
 
-  game.catch_seat(@camera.lens(), vec2(event.x, event.y))
+  game.catch_seat(screen.camera.lens(), vec2(event.x, event.y))
   @holder = event.id
   @flick = gestures.Flick.new()
 }
@@ -116,14 +37,14 @@ fn move(event: PointerEvent) {
     gestures.Motion { x, y, dx: x - held.pointer.x, dy: y - held.pointer.y, pointer_count: 1 },
     event.time_stamp,
   )
-  game.move_hand(@camera.lens(), vec2(x, y), event.shift)
+  game.move_hand(screen.camera.lens(), vec2(x, y), event.shift)
 }
 
 fn lift(event: PointerEvent) {
   @pointers.lift(event)
   if event.id != @holder { return }
   match @flick.speed(event.time_stamp) {
-    some((across, down)) => game.throw_seat(@camera.lens(), vec2(across, down) * 1000.0)
+    some((across, down)) => game.throw_seat(screen.camera.lens(), vec2(across, down) * 1000.0)
     none => game.drop_seat()
   }
 }
@@ -143,12 +64,7 @@ task drop_on_leaving {
 }
 
 fn is_over_seat(event: PointerEvent) -> Bool {
-  grab.is_on_seat(game.playground.swing, @camera.lens(), vec2(event.x, event.y))
-}
-
-fn look_around(motion: gestures.Motion) {
-  @camera.orbit(motion.dx)
-  @camera.zoom_by(motion.scale)
+  grab.is_on_seat(game.playground.swing, screen.camera.lens(), vec2(event.x, event.y))
 }
 
 pub view Stage() {
@@ -168,8 +84,8 @@ pub view Stage() {
     <canvas
       class="park"
       aria-hidden="true"
-      style.scale={@camera.closeness}
-      style.transform-origin="50% {@camera.anchor().y}px"
+      style.scale={screen.camera.closeness}
+      style.transform-origin="50% {screen.camera.anchor().y}px"
       on.mount={await keep_park_painted(element)}
     ></canvas>
     <canvas
