@@ -10,12 +10,15 @@ const eye_height = 1.75
 // Between these angles the swing is never seen edge on, and the tower never hides it.
 const least_yaw = 0.3
 const most_yaw = 1.25
-const most_zoom = 1.6
+
+// Any closer, and the bar would be out of the picture.
+const most_zoom = 1.25
+const least_zoom = 0.75
 
 // The camera moves in this much closer while the swing is calm.
 pub const closest = 1.4
 
-// At the least zoom this many meters fit on the canvas, which is room for a whole loop.
+// Before any zoom, this many meters fit on the canvas, which is room for a whole loop.
 const scene_width = 4.2
 const scene_height = 5.1
 
@@ -32,7 +35,9 @@ pub fn Camera.orbit(edit self, pixels: F64) {
   @yaw = (@yaw - pixels * 0.004).clamp(least_yaw, most_yaw)
 }
 
-pub fn Camera.zoom_by(edit self, factor: F64) { @zoom = (@zoom * factor).clamp(1.0, most_zoom) }
+pub fn Camera.zoom_by(edit self, factor: F64) {
+  @zoom = (@zoom * factor).clamp(least_zoom, most_zoom)
+}
 
 // Makes room for a seat that will swing this many meters from the bar. It backs off quickly, to be
 // in time for a throw, and comes in again slowly.

@@ -17,3 +17,9 @@ test "a whole loop fits on a phone and on a desktop, from any side" {
     expect 0.0 < pixel.x < width and 0.0 < pixel.y < height
   }
 }
+
+test "the bar stays in the picture at the most zoom" {
+  var camera = Camera { width: 1280.0, height: 700.0 }
+  camera.zoom_by(100.0)
+  expect camera.lens().project(vec3(frame.bar_end, frame.bar_height, 0.0)).y > 0.0
+}
