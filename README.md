@@ -41,8 +41,8 @@ as it goes over takes its right chain round the end, and only the left one wraps
   otherwise stays the same. The one exception is an unwrapped chain that leans past the free end,
   which stays unwrapped. Working out where the hook is, and whether it leans that far, is only
   tested.
-- Swinging underneath never counts, and nor does rising on one side and falling back. A move back
-  counts as the opposite of the move there.
+- Swinging underneath never counts, and nor does rising on one side and falling back. Apart from
+  that exception, a move back counts as the opposite of the move there.
 - A chain's hanging, wrapped and twisted lengths are never negative, and add up to exactly 180 cm,
   also when they're rounded for the page.
 - Winding further never lengthens a chain, and each further turn costs the same until it runs out.

@@ -199,3 +199,18 @@ test "clicking and typing at random breaks nothing" {
   set_time_limit(180s)
   open_playground().run_random_steps(25)
 }
+
+// The colors that are painted down a short upright line, from this point of the playground.
+fn colors_below(tab: BrowserTab, x: F64, y: F64) -> List<(Int, Int, Int)> {
+  top = pixel_of(tab, x, y, 0.0)
+  List.filled_by(12, i => {
+    color = tab.color_at(css(".swing"), top.x, top.y + F64(i) * 2.0)
+    (color.r, color.g, color.b)
+  })
+}
+
+test "the left chain is gold and the right one is silver, as their gauges are" {
+  tab = open_playground()
+  expect colors_below(tab, -0.25, 1.6).has((255, 194, 51))
+  expect colors_below(tab, 0.25, 1.6).has((242, 247, 251))
+}
