@@ -48,7 +48,7 @@ header p { margin: 0.25rem 0 0; color: #a83322; font-size: 1rem; font-weight: 60
   font-size: 0.8rem;
 }
 
-@media (hover: none), (max-width: 52rem) {
+@media (hover: none), (max-width: 58rem) {
   .tips { display: none }
 }
 

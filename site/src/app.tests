@@ -144,10 +144,10 @@ test "the number keys choose a grip" {
 test "the invitation to grab the seat goes once it has been grabbed" {
   tab = open_playground()
   seat = pixel_of(tab, 0.0, resting_height, 0.0)
-  expect tab.color_at(css(".swing"), seat.x + 155.0, seat.y - 11.0).a == 255
+  expect tab.color_at(css(".swing"), seat.x - 30.0, seat.y + 98.0).a == 255
   catch_resting_seat(tab)
   wait(200ms)
-  expect tab.color_at(css(".swing"), seat.x + 155.0, seat.y - 11.0).a == 0
+  expect tab.color_at(css(".swing"), seat.x - 30.0, seat.y + 98.0).a == 0
 }
 
 test "the page fits a phone, and the seat can be played there" {

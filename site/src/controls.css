@@ -25,7 +25,7 @@ kbd {
   opacity: 0.65;
 }
 
-@media (hover: none), (max-width: 52rem) {
+@media (hover: none), (max-width: 58rem) {
   kbd { display: none }
 }
 

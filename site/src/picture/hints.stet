@@ -15,7 +15,7 @@ const ink = "#2c2a38"
 pub fn draw_invitation(brush: Brush, seat: Seat, phase: F64) {
   (center, scale) = (brush.lens.project(seat.position), brush.lens.scale_at(seat.position))
   draw_circle(brush, center, scale * (0.42 + 0.03 * (phase * tau).sin()))
-  draw_label(brush, "Grab the seat", center + vec2(scale * 0.5 + 62.0, 0.0))
+  draw_label(brush, "Grab the seat", center + vec2(0.0, scale * 0.45))
 }
 
 // A circle to stir round, with an arrowhead for each way that it can go.
