@@ -1,5 +1,6 @@
+import ./hand { hold }
 import ./playground { Playground, play }
-import ./swing { wraps }
+import ./swing { expect_lawful_step, run, wraps }
 
 // The counts after each press, from a new swing and with six seconds after each.
 fn counts_after(presses: [Stunt]) -> List<(Int, Int)> {
@@ -60,4 +61,87 @@ test "the chains run out at five wraps, and Hurl back gives all of their length 
   playground.advance(60.0)
   expect playground.swing.chains.centimeters(:left).hanging == 180
   expect playground.swing.chains.centimeters(:right).hanging == 180
+}
+
+const throws: List<Stunt> = [:toss, :hurl, :hurl_crooked, :hurl_back]
+
+// Every pair of counts that the buttons make a promise for.
+const promised_counts: List<(Int, Int)> = count_pairs()
+
+fn count_pairs() -> List<(Int, Int)> {
+  var pairs = List<(Int, Int)>()
+  for left in -5..=5 {
+    for right in max(left - 2, -5)..=min(left + 2, 5) { pairs.push((left, right)) }
+  }
+
+  pairs
+}
+
+expect promised_counts.size == 49
+
+// A swing that has been wrapped by hand, so that it owes nothing to the buttons.
+fn wrapped(counts: (Int, Int)) -> Swing {
+  (left, right) = counts
+  var swing = Swing {}
+  for _ in 0..(left - right).abs() { wrap_once(edit swing, F64(left - right).sign(), 0.35) }
+  for _ in 0..right.abs() { wrap_once(edit swing, F64(right).sign(), 0.0) }
+  expect wraps(swing) == counts
+  swing
+}
+
+fn wrap_once(edit swing: Swing, direction: F64, x: F64) {
+  for degrees in 0..=360 by 5 {
+    (angle, radius) = (F64(degrees).to_radians() * direction, min(swing.reach(), 0.55))
+    hold(
+      edit swing,
+      :carrying(frame.around_bar(x + swing.rigging().top.x / 2.0, angle, radius)),
+      0.04,
+    )
+  }
+}
+
+// What each chain did, in order: 1 for a pass over the bar forward, and -1 for one backward.
+data Passes { left: List<Int> = [], right: List<Int> = [] }
+
+fn allowed_passes(stunt: Stunt, counts: (Int, Int)) -> List<Passes> {
+  (left, right) = counts
+  match stunt {
+    :hurl if left < 5 and right < 5 => [Passes { left: [1], right: [1] }]
+    :hurl_back if left > -5 and right > -5 => [Passes { left: [-1], right: [-1] }]
+    :hurl_crooked if counts is (0, 0) | (1, 0) => [Passes { left: [1] }]
+    :hurl_crooked if left < 5 and right < 5 => [
+      Passes { left: [1] },
+      Passes { left: [1], right: [1] },
+    ]
+    else => [Passes {}]
+  }
+}
+
+// Presses a button and watches every step for six seconds. The hand has to let go in that time, and
+// before either chain goes over.
+fn expect_kept_promise(swing: Swing, stunt: Stunt) {
+  var playground = Playground(swing: swing), passes = Passes {}
+  playground.perform(stunt)
+  for _ in 0..6 * 480 {
+    before = copy playground.swing
+    playground.advance(step_seconds)
+    expect_lawful_step(before, playground.swing)
+    (from, to) = (wraps(before), wraps(playground.swing))
+    if to.0 != from.0 { passes.left.push(to.0 - from.0) }
+    if to.1 != from.1 { passes.right.push(to.1 - from.1) }
+    expect from == to or playground.hand is none
+  }
+
+  expect playground.performance is none
+  expect allowed_passes(stunt, wraps(swing)).has(passes)
+  expect (wraps(playground.swing).0 - wraps(playground.swing).1).abs() <= 2
+}
+
+test "each throw button does what it says, at every pair of counts" {
+  set_time_limit(120s)
+  var swing = wrapped(each(promised_counts))
+  for pause in [0.5, 20.0] {
+    run(edit swing, pause)
+    for stunt in throws { expect_kept_promise(swing, stunt) }
+  }
 }
