@@ -25,6 +25,23 @@ The bar has a free end on purpose. If both ends were held, the chains and the se
 closed loop, and one chain could never stay wrapped alone. Here a seat that leans out to the right
 as it goes over takes its right chain round the end, and only the left one wraps.
 
+### The throw buttons
+
+Each one draws the seat back, and throws it from below the bar.
+
+- **Hurl** takes both chains over the bar once, forward, and **Hurl back** takes both over once,
+  backward, whether that adds a wrap or takes one off.
+- **Hurl crooked** takes the left chain over once, forward. The right one goes over once with it, or
+  not at all. From a new swing, the first two presses leave the right chain at 0. If the right chain
+  is wrapped, or the left is two wraps ahead, it's thrown straight and both go over.
+- **Weak throw** changes neither count. On an unwrapped swing it goes slack and crashes back.
+- A chain with five wraps has run out, so a hurl that would give it a sixth is only a weak throw,
+  and changes neither count. A hurl the other way works as usual.
+
+That holds once the last throw has come down, whether the seat is at rest or still swinging. There's
+no promise while either chain shows any twisted length, or where the two counts differ by more than
+two.
+
 ## The rules that it keeps
 
 1. Each chain has an exact signed count of its wraps, which changes only when it passes over the

@@ -2,6 +2,7 @@
 // stunt can't do anything that a player couldn't.
 import math { tau }
 import vectors { vec3 }
+import ../rules/chains { chain_length, length_per_wrap }
 import ./frame { Vector, forward, radians, rightward }
 import ./hand { Hand, within_twist_limit }
 import ./swing { Swing, gravity, step_seconds }
@@ -17,6 +18,7 @@ pub table Stunt | label: Str      | shortcut: Str {
   unwind        | "Unwind"        | "u"
 }
 
+const most_wraps = chain_length / length_per_wrap
 const wind_up_turns = 6.0
 const drawing_back_seconds = 0.7
 
@@ -38,11 +40,10 @@ pub fn Performance.step(edit self, edit swing: Swing) -> Hand? {
     :push => nudge(edit swing, forward * 1.8, 0.0)
     :shove => nudge(edit swing, forward * 1.6 + rightward * 1.7, 3.5)
     :wind_up => @wind_up(swing)
-    :toss => @throw(edit swing, Throw { direction: 1.0, power: 3.4 })
-    :hurl => @throw(edit swing, Throw { direction: 1.0, power: hurling_power(swing) })
-    :hurl_crooked =>
-      @throw(edit swing, Throw { direction: 1.0, power: hurling_power(swing), slant: 0.3 })
-    :hurl_back => @throw(edit swing, Throw { direction: -1.0, power: hurling_power(swing) })
+    :toss => @throw(edit swing, Throw { direction: 1, is_weak: true })
+    :hurl => @throw(edit swing, Throw { direction: 1 })
+    :hurl_crooked => @throw(edit swing, Throw { direction: 1, slant: crooked_slant(swing) })
+    :hurl_back => @throw(edit swing, Throw { direction: -1 })
     :unwind => @unwind(swing)
   }
 }
@@ -65,25 +66,47 @@ fn is_wound_to(swing: Swing, angle: F64) -> Bool {
   radians(swing.chains.twist.angle()).is_near(angle, 0.1) and swing.twist_speed().abs() < 0.3
 }
 
-// A short chain goes round again more easily, so it gets less, and each hurl makes one wrap.
-fn hurling_power(swing: Swing) -> F64 { 3.0 + 1.5 * swing.reach() }
+// `direction` is 1 for forward and -1 for back. `slant` is how far to the left it starts, as a
+// share of its reach, and it passes the top as far to the right.
+data Throw { direction: Int, is_weak: Bool = false, slant: F64 = 0.0 }
 
-// `power` is the speed squared over gravity and reach. With no drag, 2 would lift the seat level
-// with the bar, and 5 would keep it taut over the top. `slant` is how far to the left it starts, as
-// a share of its reach, and it passes the top as far to the right.
-data Throw { direction: F64, power: F64, slant: F64 = 0.0 }
+// Only an unwrapped chain can go round the end of the bar. Once the left one is two wraps ahead,
+// the right one is taken over too, so that the buttons never leave a swing that they can't throw.
+fn crooked_slant(swing: Swing) -> F64 {
+  if swing.chains.right.turns == 0 and swing.chains.left.turns < 2 { 0.38 } else { 0.0 }
+}
 
 fn Performance.throw(self, edit swing: Swing, throw: Throw) -> Hand? {
-  radius = swing.reach() + 0.1
-  angle = -0.45 * throw.direction
-  if @seconds < drawing_back_seconds {
-    start = frame.around_bar(-throw.slant * radius, angle, radius)
-    return :carrying(swing.seat.position + frame.limited(start - swing.seat.position, 0.35))
-  }
+  direction = F64(throw.direction)
+  angle = -0.45 * direction
+  if @seconds < drawing_back_seconds { return draw_back(swing, angle, throw.slant) }
 
-  along_arc = vec3(0.0, angle.sin(), -angle.cos()) * throw.direction
-  hand.throw(edit swing, along_arc * (throw.power * gravity * radius).sqrt())
+  along_arc = vec3(0.0, angle.sin(), -angle.cos()) * direction
+  hand.throw(edit swing, along_arc * (2.0 * gravity * throw.rise(swing)).sqrt())
   none
+}
+
+// The coils creep along the bar, so the seat is lined up with where the chains leave it.
+fn draw_back(swing: Swing, angle: F64, slant: F64) -> Hand {
+  (position, radius) = (swing.seat.position, swing.reach() + 0.1)
+  start = frame.around_bar(swing.rigging().top.x - slant * radius, angle, radius)
+  :carrying(position + frame.limited(start - position, 0.35))
+}
+
+// How high a throw would send the seat if it went straight up, in meters. It goes by the reach that
+// the seat will have over the bar, which is more than it has now if a wrap is coming off. With no
+// drag, 2.5 times that would just keep it taut. The figures were found by trial, and on a short
+// swing a twentieth more sends a hurl round twice.
+fn Throw.rise(self, swing: Swing) -> F64 {
+  (left, right) = (swing.chains.left.turns, swing.chains.right.turns)
+  reach = swing.reach_over_bar(@direction)
+
+  // If one chain has run out, a full hurl could still flip the other over.
+  has_run_out = max(left * @direction, right * @direction) >= most_wraps
+  if @is_weak or has_run_out { return 1.87 * min(reach, swing.reach()) }
+
+  // A lopsided seat swings out from its shorter chain, so it has further to climb.
+  3.0 * reach + (if left.abs() == right.abs() { 0.0 } else { 0.75 })
 }
 
 // A twisted seat that's tight against the bar is worked loose, by untwisting and carrying in turn.

@@ -56,6 +56,15 @@ pub fn Swing.reach(self) -> F64 {
   to_meters(min(@chains.lengths(:left).hanging, @chains.lengths(:right).hanging)) + hook_rise
 }
 
+// The reach that it will have when it's next straight above the bar, going forward if the direction
+// is 1 and back if it's -1.
+pub fn Swing.reach_over_bar(self, direction: Int) -> F64 {
+  half_turns =
+    max((2 * @chains.left.turns + direction).abs(), (2 * @chains.right.turns + direction).abs())
+  lengths = chains.share_out(half_turns * winding.half_turn, @chains.twist.angle())
+  to_meters(lengths.hanging) + hook_rise
+}
+
 // About how far out from under the bar the seat has the energy to swing.
 pub fn Swing.sweep(self) -> F64 {
   reach = @reach()

@@ -59,6 +59,15 @@ test "after a wrap the seat comes to rest higher" {
   expect (swing.seat.position.y - Seat {}.position.y).is_near(0.327, 0.005)
 }
 
+// Above the bar a chain lies on a quarter of a turn, or on one and a quarter, and the yoke is 15
+// cm.
+test "a wrapped swing reaches further over the bar if the wrap is coming off" {
+  var swing = launched(10.5)
+  run(edit swing, 8.0)
+  expect swing.reach_over_bar(-1).is_near(1.8 - 0.09 + 0.15, 1e-9)
+  expect swing.reach_over_bar(1).is_near(1.8 - 0.45 + 0.15, 1e-9)
+}
+
 test "twisted chains lift the seat, and spin it one way and then the other" {
   var swing = Swing {}
   swing.seat.set_spin(frame.upward * -18.0)
