@@ -1,3 +1,4 @@
+import ../rules/chains { Side }
 import ./hand { hold }
 import ./playground { Playground, play }
 import ./swing { expect_lawful_step, run, wraps }
@@ -144,4 +145,25 @@ test "each throw button does what it says, at every pair of counts" {
     run(edit swing, pause)
     for stunt in throws { expect_kept_promise(swing, stunt) }
   }
+}
+
+fn shows_twist(swing: Swing) -> Bool {
+  Side.all.any(side => swing.chains.centimeters(side).twisted != 0)
+}
+
+test "a seat that's spinning through straight is thrown untwisted" {
+  set_time_limit(120s)
+  var swing = wrapped(each((0, 0), (3, 3)))
+  hold(edit swing, :winding(each(-20.0, 20.0)), 3.0)
+  while shows_twist(swing) { _ = swing.step() }
+  run(edit swing, each(0.0, 0.5))
+  expect not shows_twist(swing)
+  for stunt in throws { expect_kept_promise(swing, stunt) }
+}
+
+test "a seat that's turned just over half round is thrown untwisted" {
+  var swing = wrapped(each((0, 0), (3, 3)))
+  hold(edit swing, :winding(3.4), 1.5)
+  expect not shows_twist(swing)
+  for stunt in throws { expect_kept_promise(swing, stunt) }
 }
