@@ -132,7 +132,7 @@ fn after_rough_play(seed: u64) -> Playground {
   playground
 }
 
-fn within(edit chance: random.Rng, most: Vector) -> Vector {
+pub fn within(edit chance: random.Rng, most: Vector) -> Vector {
   (vec3(chance.float(), chance.float(), chance.float()) * 2.0 - vec3(1.0, 1.0, 1.0)).times(most)
 }
 

@@ -1,6 +1,7 @@
+import random
 import ../rules/chains { Side }
 import ./hand { hold }
-import ./playground { Playground, play }
+import ./playground { Playground, play, within }
 import ./swing { expect_lawful_step, run, wraps }
 
 // The counts after each press, from a new swing and with six seconds after each.
@@ -166,4 +167,37 @@ test "a seat that's turned just over half round is thrown untwisted" {
   hold(edit swing, :winding(3.4), 1.5)
   expect not shows_twist(swing)
   for stunt in throws { expect_kept_promise(swing, stunt) }
+}
+
+fn is_below_bar(swing: Swing) -> Bool {
+  Side.all.all(side => swing.chains.winding(side).place.above < 0)
+}
+
+// A seat has come down if it's below the bar, and wouldn't go over if it were left alone.
+fn is_promised(swing: Swing) -> Bool {
+  var later = copy swing
+  for _ in 0..2 * 480 {
+    _ = later.step()
+    if wraps(later) != wraps(swing) { return false }
+  }
+
+  (left, right) = wraps(swing)
+  is_below_bar(swing) and not shows_twist(swing) and (left - right).abs() <= 2
+}
+
+test "however the seat is turning and swinging, each throw button does what it says" (seed: u64) {
+  set_time_limit(120s)
+  var chance = random.new(seed)
+  var swing = wrapped(promised_counts[chance.below(promised_counts.size)])
+  hold(edit swing, :winding(chance.float() * 16.0 - 8.0), 1.0)
+  swing.seat.velocity = within(edit chance, vec3(3.0, 3.0, 4.0)) * (swing.reach() / 2.0)
+  run(edit swing, chance.float())
+  for _ in 0..600 {
+    if not shows_twist(swing) and is_below_bar(swing) { break }
+    run(edit swing, 0.05)
+  }
+
+  if is_promised(swing) {
+    for stunt in throws { expect_kept_promise(swing, stunt) }
+  }
 }
