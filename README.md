@@ -27,7 +27,8 @@ as it goes over takes its right chain round the end, and only the left one wraps
 
 ### The throw buttons
 
-Each one draws the seat back, and throws it from below the bar.
+Each one draws the seat back, steadies it, turns it straight unless it's wound up by more than a turn
+and a half, and throws it from below the bar.
 
 - **Hurl** takes both chains over the bar once, forward, and **Hurl back** takes both over once,
   backward, whether that adds a wrap or takes one off.

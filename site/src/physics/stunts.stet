@@ -79,18 +79,41 @@ fn crooked_slant(swing: Swing) -> F64 {
 fn Performance.throw(self, edit swing: Swing, throw: Throw) -> Hand? {
   direction = F64(throw.direction)
   angle = -0.45 * direction
-  if @seconds < drawing_back_seconds { return draw_back(swing, angle, throw.slant) }
+  if @seconds < drawing_back_seconds or not (@is_braided() or is_ready_to_throw(swing)) {
+    return @draw_back(swing, angle, throw.slant)
+  }
 
   along_arc = vec3(0.0, angle.sin(), -angle.cos()) * direction
   hand.throw(edit swing, along_arc * (2.0 * gravity * throw.rise(swing)).sqrt())
   none
 }
 
-// The coils creep along the bar, so the seat is lined up with where the chains leave it.
-fn draw_back(swing: Swing, angle: F64, slant: F64) -> Hand {
-  (position, radius) = (swing.seat.position, swing.reach() + 0.1)
-  start = frame.around_bar(swing.rigging().top.x - slant * radius, angle, radius)
-  :carrying(position + frame.limited(start - position, 0.35))
+// Chains that were wound together on purpose are thrown as they are.
+fn Performance.is_braided(self) -> Bool { @first_twist.abs() > 1.5 * tau }
+
+// Squaring a seat that's turned this far could take it on to a full twist, and not back to none.
+fn is_turned_round(swing: Swing) -> Bool { radians(swing.chains.twist.angle()).abs() > 2.0 }
+
+// A throw's strength is only right for a seat that starts still and straight.
+fn is_ready_to_throw(swing: Swing) -> Bool {
+  swing.seat.velocity.length() < 0.1
+    and swing.seat.spin().length() < 0.5
+    and not is_turned_round(swing)
+}
+
+fn Performance.draw_back(self, swing: Swing, angle: F64, slant: F64) -> Hand {
+  (position, rigging) = (swing.seat.position, swing.rigging())
+
+  // Untwisting doesn't hold the seat, so one that's flying high is brought down first.
+  is_caught = rigging.spine.y < -0.7 or @seconds > 1.0
+  if is_caught and is_turned_round(swing) and not @is_braided() { return :winding(0.0) }
+
+  // The seat is taken round under the bar, and lined up with the coils, which creep along it.
+  bearing = radians(frame.place_of(position).bearing())
+  radius = swing.reach() + 0.1
+  toward = angle.clamp(bearing - 1.0, bearing + 1.0)
+  goal = frame.around_bar(rigging.top.x - slant * radius, toward, radius)
+  :carrying(position + frame.limited(goal - position, 0.35))
 }
 
 // How high a throw would send the seat if it went straight up, in meters. It goes by the reach that

@@ -201,3 +201,11 @@ test "however the seat is turning and swinging, each throw button does what it s
     for stunt in throws { expect_kept_promise(swing, stunt) }
   }
 }
+
+test "a throw doesn't undo a wind-up, or wait for it" {
+  var playground = Playground()
+  play(edit playground, :wind_up, 0.0)
+  playground.perform(:hurl)
+  playground.advance(0.75)
+  expect playground.performance is none and playground.swing.chains.twist.turns == 6
+}
