@@ -209,3 +209,18 @@ test "a throw doesn't undo a wind-up, or wait for it" {
   playground.advance(0.75)
   expect playground.performance is none and playground.swing.chains.twist.turns == 6
 }
+
+// The swing six seconds after a throw by hand, with these speeds forward and to the right.
+fn after_flick(swing: Swing, speed: F64, drift: F64) -> Swing {
+  var thrown = copy swing
+  run(edit thrown, 2.0)
+  hand.throw(edit thrown, frame.forward * speed + frame.rightward * drift)
+  run(edit thrown, 6.0)
+  thrown
+}
+
+test "a seat that a hard flick has driven into the bar can be hurled back" {
+  swing = after_flick(wrapped((2, 4)), 15.0, 0.0)
+  expect wraps(swing) == (3, 5) and is_promised(swing)
+  expect_kept_promise(swing, :hurl_back)
+}
