@@ -68,7 +68,7 @@ test "the swing moves the same at any frame rate" {
   expect slow.swing == fast.swing
 }
 
-fn expect_full_length(edit playground: Playground) {
+pub fn expect_full_length(edit playground: Playground) {
   play(edit playground, :unwind, 0.0)
   for side in Side.all {
     expect playground.swing.chains.lengths(side).hanging == chains.chain_length

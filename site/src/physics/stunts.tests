@@ -1,7 +1,7 @@
 import random
 import ../rules/chains { Side }
 import ./hand { hold }
-import ./playground { Playground, play, within }
+import ./playground { Playground, expect_full_length, play, within }
 import ./swing { expect_lawful_step, run, wraps }
 
 // The counts after each press, from a new swing and with six seconds after each.
@@ -223,4 +223,18 @@ test "a seat that a hard flick has driven into the bar can be hurled back" {
   swing = after_flick(wrapped((2, 4)), 15.0, 0.0)
   expect wraps(swing) == (3, 5) and is_promised(swing)
   expect_kept_promise(swing, :hurl_back)
+}
+
+test "however hard it's flicked into its last wrap, it can be hurled the other way or unwound" {
+  set_time_limit(120s)
+  direction = each(1, -1)
+  (left, right) = each((4, 4), (4, 2), (2, 4), (5, 3), (3, 5))
+  start = wrapped((left * direction, right * direction))
+  swing = after_flick(start, each(10.0, 14.0, 16.0) * F64(direction), each(0.0, 2.0))
+  if is_promised(swing) {
+    expect_kept_promise(swing, if direction > 0 { :hurl_back } else { :hurl })
+  }
+
+  var playground = Playground(swing: swing)
+  expect_full_length(edit playground)
 }
