@@ -5,7 +5,7 @@ pub fn hold(edit swing: Swing, hand: Hand, seconds: F64) {
   for _ in 0..(seconds / step_seconds).to_int_clamped() {
     before = copy swing
     hand.act(edit swing)
-    _ = swing.step()
+    _ = swing.step(is_held: true)
     expect_lawful_step(before, swing)
   }
 }

@@ -57,7 +57,7 @@ fn Playground.step(edit self) -> Impacts {
   }
 
   if @hand is some(holding) { holding.act(edit @swing) }
-  impacts = @swing.step()
+  impacts = @swing.step(is_held: @hand is not none)
   for edit droop in @droops { droop.step(@swing) }
   impacts
 }

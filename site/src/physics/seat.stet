@@ -45,6 +45,12 @@ pub fn Seat.coast(edit self, seconds: F64) {
   @rotation = turned.normalize() else panic("the seat's spin isn't finite")
 }
 
+pub fn Seat.turned_round_bar(self, angle: F64) -> Seat {
+  turn = Quat.from_rotation_vector(frame.rightward * angle)
+  arm = frame.from_axis(@position)
+  Seat { ..self, position: @position - arm + turn.rotate(arm), rotation: turn.times(@rotation) }
+}
+
 // Something that the seat can't move past, such as the end of a chain or the bar. `gap` is the room
 // that's left, which grows by `push` for each meter moved and by `turn` for each radian turned.
 pub data Limit { gap: F64, push: Vector, turn: Vector }

@@ -18,6 +18,9 @@ const most_stretch = 0.01
 const reeling_stride = 0.005
 const reeling_tries = 40
 
+// In radians. Turning back round the bar by this much frees nearly 2 mm of chain.
+const loosening_turn = 0.03
+
 // The share of its speed that the seat loses each second, and more for each meter that it flies.
 const drag = 0.09
 const air_drag = 0.017
@@ -94,7 +97,7 @@ spec fn has_followed(before: Chains, after: Swing, side: Side) -> Bool {
     and to.turns == from.turns + (if misses { 0 } else { winding.crossing(from.place, to.place) })
 }
 
-pub fn Swing.step(edit self) -> Impacts {
+pub fn Swing.step(edit self, is_held: Bool = false) -> Impacts {
   claim is_counted(old self, self)
   claim if (old self).is_within_reach() { @is_within_reach() }
 
@@ -109,12 +112,12 @@ pub fn Swing.step(edit self) -> Impacts {
   // The chains have run out, so the seat is snagged where it was.
   @seat.velocity = frame.zero
   @seat.angular_momentum = frame.zero
-  if @loosened() is some(next) { self = next }
+  if @loosened(is_held) is some(next) { self = next }
   impacts
 }
 
 // The swing after a small shake that gives its tighter chain more slack, if there is one.
-fn Swing.loosened(self) -> Swing? {
+fn Swing.loosened(self, is_held: Bool) -> Swing? {
   claim if result is some(next) { next.is_within_reach() }
   claim if result is some(next) {
     every side: Side { has_followed(@chains, next, side) }
@@ -128,6 +131,14 @@ fn Swing.loosened(self) -> Swing? {
         return next
       }
     }
+  }
+
+  // Where a spent chain pins the seat against the bar, the only way out is back round it, which
+  // presses it no further in. It can spring out hard enough to go over, so it takes a hand.
+  if not is_held { return none }
+  for angle in [-loosening_turn, loosening_turn] {
+    next = @moved_to(@seat.turned_round_bar(angle)) else continue
+    if next.least_slack() > @least_slack() + reeling_stride / 4.0 { return next }
   }
 
   none
