@@ -238,3 +238,14 @@ test "however hard it's flicked into its last wrap, it can be hurled the other w
   var playground = Playground(swing: swing)
   expect_full_length(edit playground)
 }
+
+test "a seat that a wild throw has left resting on the bar is lifted off, and then thrown" {
+  set_time_limit(120s)
+  (counts, seed) = each(((4, 3), 104), ((3, 4), 608), ((3, 5), 850), ((4, 2), 297))
+  var chance = random.new(u64(seed)), swing = wrapped(counts)
+  hold(edit swing, :carrying(within(edit chance, vec3(1.0, 1.75, 2.0)) + frame.upward * 1.75), 0.5)
+  hand.throw(edit swing, within(edit chance, vec3(6.0, 12.0, 16.0)))
+  run(edit swing, 10.0)
+  expect not is_below_bar(swing) and swing.seat.velocity.length() < 0.2
+  for stunt in throws { expect_kept_promise(swing, stunt) }
+}
