@@ -94,22 +94,27 @@ fn Performance.is_braided(self) -> Bool { @first_twist.abs() > 1.5 * tau }
 // Squaring a seat that's turned this far could take it on to a full twist, and not back to none.
 fn is_turned_round(swing: Swing) -> Bool { radians(swing.chains.twist.angle()).abs() > 2.0 }
 
-// A throw's strength is only right for a seat that starts still and straight.
+// A throw's strength is only right for a seat that starts still and straight, below the bar.
 fn is_ready_to_throw(swing: Swing) -> Bool {
-  swing.seat.velocity.length() < 0.1
-    and swing.seat.spin().length() < 0.5
-    and not is_turned_round(swing)
+  is_down = swing.chains.left.place.above < 0 and swing.chains.right.place.above < 0
+  is_still = swing.seat.velocity.length() < 0.1 and swing.seat.spin().length() < 0.5
+  is_down and is_still and not is_turned_round(swing)
 }
 
 fn Performance.draw_back(self, swing: Swing, angle: F64, slant: F64) -> Hand {
   (position, rigging) = (swing.seat.position, swing.rigging())
+  bearing = radians(frame.place_of(position).bearing())
+
+  // A seat that takes this long has an end caught on the bar, so now and then it's lifted off.
+  if @seconds > 2.0 and @seconds.floor_mod(2.0) < 0.6 {
+    return :carrying(frame.around_bar(position.x, 2.2 * bearing.sign(), 0.7))
+  }
 
   // Untwisting doesn't hold the seat, so one that's flying high is brought down first.
   is_caught = rigging.spine.y < -0.7 or @seconds > 1.0
   if is_caught and is_turned_round(swing) and not @is_braided() { return :winding(0.0) }
 
   // The seat is taken round under the bar, and lined up with the coils, which creep along it.
-  bearing = radians(frame.place_of(position).bearing())
   radius = swing.reach() + 0.1
   toward = angle.clamp(bearing - 1.0, bearing + 1.0)
   goal = frame.around_bar(rigging.top.x - slant * radius, toward, radius)
