@@ -1,7 +1,9 @@
 import random
+import extra/space { Quat }
 import ../rules/chains { Side }
 import ./hand { hold }
 import ./playground { Playground, expect_full_length, play, within }
+import ./seat { Seat }
 import ./swing { expect_lawful_step, run, wraps }
 
 // The counts after each press, from a new swing and with six seconds after each.
@@ -191,6 +193,7 @@ test "however the seat is turning and swinging, each throw button does what it s
   var swing = wrapped(promised_counts[chance.below(promised_counts.size)])
   hold(edit swing, :winding(chance.float() * 16.0 - 8.0), 1.0)
   swing.seat.velocity = within(edit chance, vec3(3.0, 3.0, 4.0)) * (swing.reach() / 2.0)
+  swing.seat.set_spin(within(edit chance, vec3(20.0, 10.0, 10.0)))
   run(edit swing, chance.float())
   for _ in 0..600 {
     if not shows_twist(swing) and is_below_bar(swing) { break }
@@ -247,5 +250,26 @@ test "a seat that a wild throw has left resting on the bar is lifted off, and th
   hand.throw(edit swing, within(edit chance, vec3(6.0, 12.0, 16.0)))
   run(edit swing, 10.0)
   expect not is_below_bar(swing) and swing.seat.velocity.length() < 0.2
+  for stunt in throws { expect_kept_promise(swing, stunt) }
+}
+
+// From just this pose the hand holds it balanced on end for a while, so every digit matters.
+test "a seat that has tumbled onto its back is righted before it's thrown" {
+  var swing = wrapped((1, 3))
+  swing.seat = Seat {
+    position: vec3(0.19495661155970542, 1.5913330005026727, 0.5520522186219721),
+    velocity: vec3(0.2779892544134527, 0.3457563609475939, 1.1545100176759806),
+    rotation: Quat {
+      parts: [-0.5648364699492663, -0.770328310411228, 0.2649690744331523, -0.13170211079657498],
+    },
+    angular_momentum: vec3(-0.010071517800304079, 0.0034956379060701818, 0.0566822939090795),
+  }
+
+  for side in Side.all {
+    swing.chains.follow(side, frame.place_of(swing.seat.hook(side)), false)
+  }
+
+  swing.chains.twist.follow(swing.rigging().twist_place())
+  expect is_promised(swing)
   for stunt in throws { expect_kept_promise(swing, stunt) }
 }
