@@ -79,7 +79,7 @@ fn crooked_slant(swing: Swing) -> F64 {
 fn Performance.throw(self, edit swing: Swing, throw: Throw) -> Hand? {
   direction = F64(throw.direction)
   angle = -0.45 * direction
-  if @seconds < drawing_back_seconds or not (@is_braided() or is_ready_to_throw(swing)) {
+  if @seconds < drawing_back_seconds or not (@is_braided() or @is_ready_to_throw(swing)) {
     return @draw_back(swing, angle, throw.slant)
   }
 
@@ -95,10 +95,13 @@ fn Performance.is_braided(self) -> Bool { @first_twist.abs() > 1.5 * tau }
 fn is_turned_round(swing: Swing) -> Bool { radians(swing.chains.twist.angle()).abs() > 2.0 }
 
 // A throw's strength is only right for a seat that starts still and straight, below the bar.
-fn is_ready_to_throw(swing: Swing) -> Bool {
+fn Performance.is_ready_to_throw(self, swing: Swing) -> Bool {
   is_down = swing.chains.left.place.above < 0 and swing.chains.right.place.above < 0
   is_still = swing.seat.velocity.length() < 0.1 and swing.seat.spin().length() < 0.5
-  is_down and is_still and not is_turned_round(swing)
+
+  // One that's balanced on end soon tips over, unless it's so near the bar that it has no room to.
+  may_tip = swing.seat.rotation.rotate(rightward).x < 0.7 and @seconds < 1.5
+  is_down and is_still and not may_tip and not is_turned_round(swing)
 }
 
 fn Performance.draw_back(self, swing: Swing, angle: F64, slant: F64) -> Hand {
