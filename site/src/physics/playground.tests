@@ -140,3 +140,9 @@ test "rough play that once wedged the seat against the bar can be unwound" {
   var playground = after_rough_play(each(138, 530, 902, 1522, 2334, 2562, 4868))
   expect_full_length(edit playground)
 }
+
+// These depend on just how the buttons throw, so look for new ones when that changes.
+test "rough play that wedges the seat without the chains' bunching or a shake can be unwound" {
+  var playground = after_rough_play(each(9588, 1911, 3108, 3701, 3766))
+  expect_full_length(edit playground)
+}
