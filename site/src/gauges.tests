@@ -92,6 +92,23 @@ test "a crooked hurl wraps only the left chain, and Unwind gives it all back" {
   expect shows_seat_at(tab, 0.0, 0.543, 0.0)
 }
 
+test "the throw buttons work on a wrapped swing" {
+  set_time_limit(120s)
+  tab = open_playground()
+  presses = [
+    ("Hurl crooked", "+1 wrap", "0 wraps"),
+    ("Hurl back", "0 wraps", "−1 wrap"),
+    ("Weak throw", "0 wraps", "−1 wrap"),
+    ("Hurl", "+1 wrap", "0 wraps"),
+  ]
+
+  for (button, left, right) in presses {
+    tab.click(button)
+    wait(4s)
+    expect wraps(tab) == [left, right]
+  }
+}
+
 // The first half turn is free, and each after it takes 7 cm. That leaves 159 cm to span the 50 cm
 // in to the braid and out again, so the seat is 180 - √(159² - 50²) = 29 cm higher.
 test "stirring twists the chains and lifts the seat, which then spins back past straight" {
