@@ -77,6 +77,9 @@ step, which is refused otherwise, and it's proved that no step skips the check.
   twist, one-chain wraps, that hooks stay out of the bar, and that a free swing doesn't gain
   noticeable energy. Generated blows, hauls and stunts are checked step by step against a separate
   count of passes.
+- What the throw buttons do. Each is pressed at all 49 pairs of counts within the limits, and on
+  seats that swing, spin and tumble at random. Every pass over the bar is checked, and so is that the
+  hand has let go before it.
 - That the chain that's drawn goes round the bar, and round the other chain, as often as the
   figures say.
 - The page: its figures, the seat's place on the canvas, the sign, the keys, touch, interrupted
@@ -85,9 +88,14 @@ step, which is refused otherwise, and it's proved that no step skips the check.
 ### Limits
 
 The chains are weightless, and touch only the bar and each other's braid, so a slack one can be seen
-to pass through the seat or the other chain. A seat that's wound right up to the bar can wedge there.
-In about one of 5,000 sessions of rough random play Unwind couldn't free it, and gave up after 25
-seconds. Start over always works.
+to pass through the seat or the other chain.
+
+A hard throw by hand can jam a seat that's wound right up to the bar, and it then stays there until a
+button or the pointer takes hold of it. Rarely, it wedges for good: in one of 15,000 sessions of rough
+random play Unwind couldn't free it, and gave up after 25 seconds. Start over always works.
+
+A hard throw can also leave the seat lying on the bar, with a hook above it, so that it never comes
+down. A throw button usually lifts it off first, but may take a chain over the bar in doing so.
 
 ## The code
 
