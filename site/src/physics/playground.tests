@@ -97,6 +97,13 @@ test "unwinding doesn't stop early, when the seat is still for a moment at the t
   expect_full_length(edit playground)
 }
 
+test "unwinding doesn't stop early, when the seat is still for a moment while tipped or bouncing" {
+  var tipped = Playground(), bouncing = after_rough_play(1458)
+  for pause in [1.84, 1.84, 1.84, 1.82, 1.84] { play(edit tipped, :push, pause) }
+  expect_full_length(edit tipped)
+  expect_full_length(edit bouncing)
+}
+
 fn fastest_twisting(edit playground: Playground, seconds: Int) -> F64 {
   var fastest = 0.0
   for _ in 0..seconds * 50 {
