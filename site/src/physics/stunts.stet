@@ -164,5 +164,6 @@ fn carry_back(swing: Swing) -> Hand? {
 }
 
 fn is_at_rest(swing: Swing) -> Bool {
-  swing.seat.velocity.length() < 0.05 and swing.seat.position.xz().length() < 0.02
+  is_lowest = swing.seat.position.y < Swing {}.seat.position.y + 0.008
+  is_lowest and swing.seat.velocity.length() < 0.05 and swing.seat.position.xz().length() < 0.02
 }
