@@ -1,9 +1,13 @@
 import ./controls { Controls }
 import ./game
 import ./gauges { Gauges }
+import ./physics/playground { Playground }
 import ./sign { Sign }
 import ./sound
 import ./stage { Stage }
+
+// Hanging a new swing clears the counts, so no handler but Start over's may do it.
+claim never uses Playground.new except [game.first_playground, game.start_over]
 
 view Page() {
   <main

@@ -8,7 +8,7 @@ import ./picture/camera { Lens, Pixel }
 import ./picture/trail { Trail }
 import ./sound
 
-pub var playground = Playground()
+pub var playground = first_playground()
 pub var monitor = Monitor()
 pub var trail = Trail()
 pub var has_played = false
@@ -16,6 +16,9 @@ pub var grip = Grip.throw
 
 // The pointer's hold on the seat, while it has one.
 pub var grab: Grab? = none
+
+// The swing that the page opens with.
+fn first_playground() -> Playground { Playground() }
 
 pub fn advance(seconds: F64) {
   (before, broken_before) = (@playground.swing, @monitor.broken.size)

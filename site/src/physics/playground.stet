@@ -4,7 +4,7 @@ import ./droop { Droop }
 import ./frame { Vector }
 import ./hand { Hand }
 import ./stunts { Performance, Stunt }
-import ./swing { Impacts, Swing, is_counted, step_seconds }
+import ./swing { Impacts, Swing, is_counted, is_unmoved, step_seconds }
 
 pub type Playground {
   pub readonly swing: Swing,
@@ -13,8 +13,15 @@ pub type Playground {
   droops: [Droop; 2],
   unspent_seconds: F64 = 0.0,
 }
+  claim @swing.is_within_reach()
+
+  // Only the passing of time moves the seat or changes a count.
+  claim every method except [advance, step] { is_unmoved(old @swing, @swing) }
 
 pub fn Playground.new(swing: Swing = Swing {}) -> Playground {
+  require swing.is_within_reach()
+  claim identical(result.swing, swing)
+
   Playground { swing, droops: [Droop(swing, :left), Droop(swing, :right)] }
 }
 
@@ -36,20 +43,46 @@ pub fn Playground.let_go(edit self, velocity: Vector?) {
 
 // Returns the hardest impacts in that time.
 pub fn Playground.advance(edit self, seconds: F64) -> ignorable Impacts {
+  // It does nothing but take steps, so what's proved of one step holds from frame to frame.
+  spec due = whole_steps(old @unspent_seconds + seconds)
+  claim identical(self, after_steps(Playground { ..old self, unspent_seconds: due.1 }, due.0))
+
+  (count, unspent) = whole_steps(@unspent_seconds + seconds)
+  @unspent_seconds = unspent
+  spec start = self
   var hardest = Impacts {}
-  @unspent_seconds += seconds
-  while @unspent_seconds >= step_seconds {
-    @unspent_seconds -= step_seconds
+  for done in 0..count {
+    invariant identical(self, after_steps(start, done))
+
     hardest = hardest.or_harder(@step())
   }
 
   hardest
 }
 
+// How many steps fit in this time, and the time that's left over.
+fn whole_steps(seconds: F64) -> (Size, F64) {
+  var count: Size = 0, unspent = seconds
+  while unspent >= step_seconds {
+    unspent -= step_seconds
+    count += 1
+  }
+
+  (count, unspent)
+}
+
+spec fn after_steps(start: Playground, count: Int) -> Playground {
+  if count <= 0 { start } else { after_step(after_steps(start, count - 1)) }
+}
+
+fn after_step(take playground: Playground) -> Playground {
+  _ = playground.step()
+  playground
+}
+
 fn Playground.step(edit self) -> Impacts {
   // No stunt or hand can get round the rules that the swing keeps.
   claim is_counted(old @swing, @swing)
-  claim if (old @swing).is_within_reach() { @swing.is_within_reach() }
 
   if edit @performance is some(performance) {
     @hand = performance.step(edit @swing)
