@@ -72,6 +72,17 @@ test "the chains can be wound by ten turns and no more" {
   expect swing.chains.centimeters(:left).twisted is 66..=67
 }
 
+// The first half turn is free, and the other three take 7 cm each.
+test "a lopsided swing's twist is counted, and its length comes back" {
+  var swing = Swing {}
+  carry_round(edit swing, 1.0, 0.3)
+  expect wraps(swing) == (1, 0)
+  hold(edit swing, :winding(each(-3.5, 3.5) * tau), 4.0)
+  expect Side.all.all(side => swing.chains.centimeters(side).twisted == 21)
+  hold(edit swing, :winding(0.0), 4.0)
+  expect swing.chains.twist.turns == 0 and swing.chains.centimeters(:right).hanging == 180
+}
+
 test "a throw straight outward goes nowhere, and one that's half outward keeps its speed" {
   var swing = Swing {}
   throw(edit swing, upward * -10.0)

@@ -79,9 +79,9 @@ pub fn Swing.sweep(self) -> F64 {
 // How fast the chains are twisting, in radians a second.
 pub fn Swing.twist_speed(self) -> F64 { @seat.spin().dot(@rigging().spine) }
 
-// Either the seat hasn't moved, or each chain's count has followed its own hook.
+// Either the seat hasn't moved, or the counts have followed it.
 pub spec fn is_counted(before: Swing, after: Swing) -> Bool {
-  is_unmoved(before, after) or every side: Side { has_followed(before.chains, after, side) }
+  is_unmoved(before, after) or has_followed(before, after)
 }
 
 pub spec fn is_unmoved(before: Swing, after: Swing) -> Bool {
@@ -90,7 +90,18 @@ pub spec fn is_unmoved(before: Swing, after: Swing) -> Bool {
     and identical(after.seat.rotation, before.seat.rotation)
 }
 
-spec fn has_followed(before: Chains, after: Swing, side: Side) -> Bool {
+spec fn has_followed(before: Swing, after: Swing) -> Bool {
+  has_followed_twist(before, after)
+    and every side: Side { has_followed_hook(before.chains, after, side) }
+}
+
+spec fn has_followed_twist(before: Swing, after: Swing) -> Bool {
+  (from, to) = (before.chains.twist, after.chains.twist)
+  to.place == after.rigging().twist_place()
+    and to.turns == from.turns + winding.crossing(from.place, to.place)
+}
+
+spec fn has_followed_hook(before: Chains, after: Swing, side: Side) -> Bool {
   (from, to, hook) = (before.winding(side), after.chains.winding(side), after.seat.hook(side))
   misses = from.turns == 0 and frame.leans_past_end(side, hook)
   to.place == frame.place_of(hook)
@@ -119,9 +130,7 @@ pub fn Swing.step(edit self, is_held: Bool = false) -> Impacts {
 // The swing after a small shake that gives its tighter chain more slack, if there is one.
 fn Swing.loosened(self, is_held: Bool) -> Swing? {
   claim if result is some(next) { next.is_within_reach() }
-  claim if result is some(next) {
-    every side: Side { has_followed(@chains, next, side) }
-  }
+  claim if result is some(next) { has_followed(self, next) }
 
   for axis in [frame.upward, frame.forward, frame.rightward] {
     for stride in [-reeling_stride, reeling_stride] {
@@ -173,9 +182,7 @@ fn Swing.hardest(self, limits: [Limit]) -> F64 {
 // bar. So a seat that has gone too far is reeled in, if nothing's in its way.
 fn Swing.moved_to(self, take seat: Seat) -> Swing? {
   claim if result is some(next) { next.is_within_reach() }
-  claim if result is some(next) {
-    every side: Side { has_followed(@chains, next, side) }
-  }
+  claim if result is some(next) { has_followed(self, next) }
 
   for _ in 0..reeling_tries {
     var next = Swing { seat, chains: @chains }
