@@ -1,5 +1,6 @@
 import vectors { vec3 }
-import ./swing { expect_lawful_step, run, wraps }
+import ./referee { expect_lawful_step }
+import ./swing { run, wraps }
 
 pub fn hold(edit swing: Swing, hand: Hand, seconds: F64) {
   for _ in 0..(seconds / step_seconds).to_int_clamped() {
@@ -11,11 +12,11 @@ pub fn hold(edit swing: Swing, hand: Hand, seconds: F64) {
 }
 
 // Carries the seat once round the bar's axis, forward if the direction is 1 and back if it's -1.
-pub fn carry_round(edit swing: Swing, direction: F64, x: F64) {
+pub fn carry_round(edit swing: Swing, direction: F64, x: F64, radius: F64 = 0.5) {
   for degrees in 0..=360 by 5 {
     hold(
       edit swing,
-      :carrying(frame.around_bar(x, F64(degrees).to_radians() * direction, 0.5)),
+      :carrying(frame.around_bar(x, F64(degrees).to_radians() * direction, radius)),
       0.04,
     )
   }
@@ -57,6 +58,15 @@ test "near the free end only the left chain wraps, and the seat then hangs lopsi
   expect wraps(swing) == (1, 0)
   run(edit swing, 120.0)
   expect swing.seat.hook(:left).y - swing.seat.hook(:right).y > 0.3
+}
+
+// The right hook passes 85 cm from the bar, and beyond its end both times. Its chain has to go 8 cm
+// sideways in the first 35, so the seat has to be 19 cm to the right.
+test "a hook that's beyond the free end still wraps its chain, unless that leans clear" {
+  (x, counts) = each((0.16, (1, 1)), (0.23, (1, 0)))
+  var swing = Swing {}
+  carry_round(edit swing, 1.0, x, radius: 1.0)
+  expect wraps(swing) == counts
 }
 
 test "pushing the seat straight at the bar doesn't get it through" {

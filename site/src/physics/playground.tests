@@ -1,7 +1,8 @@
 import random
 import vectors { vec3 }
 import ./frame
-import ./swing { expect_lawful_step, wraps }
+import ./referee { expect_lawful_step }
+import ./swing { wraps }
 
 // Does a stunt to its end and then waits, and checks every step against the rules.
 pub fn play(edit playground: Playground, stunt: Stunt, pause: F64) {
@@ -14,6 +15,12 @@ fn step_lawfully(edit playground: Playground) {
   before = copy playground.swing
   _ = playground.step()
   expect_lawful_step(before, playground.swing)
+}
+
+fn advance_lawfully(edit playground: Playground, seconds: F64) {
+  (count, unspent) = whole_steps(playground.unspent_seconds + seconds)
+  playground.unspent_seconds = unspent
+  for _ in 0..count { step_lawfully(edit playground) }
 }
 
 fn after(stunts: [Stunt], pause: F64 = 4.0) -> Swing {
@@ -129,11 +136,11 @@ fn after_rough_play(seed: u64) -> Playground {
       playground.perform(Stunt.all[chance.below(7)])
     } else {
       playground.hold(:carrying(within(edit chance, vec3(1.0, 1.75, 2.0)) + frame.upward * 1.75))
-      playground.advance(0.5)
+      advance_lawfully(edit playground, 0.5)
       playground.let_go(within(edit chance, vec3(6.0, 12.0, 16.0)))
     }
 
-    playground.advance(chance.float() * 4.0)
+    advance_lawfully(edit playground, chance.float() * 4.0)
   }
 
   playground
@@ -141,6 +148,11 @@ fn after_rough_play(seed: u64) -> Playground {
 
 pub fn within(edit chance: random.Rng, most: Vector) -> Vector {
   (vec3(chance.float(), chance.float(), chance.float()) * 2.0 - vec3(1.0, 1.0, 1.0)).times(most)
+}
+
+test "however rough the play, every step keeps the rules" (seed: u64) {
+  set_time_limit(120s)
+  _ = after_rough_play(seed)
 }
 
 test "rough play that once wedged the seat against the bar can be unwound" {

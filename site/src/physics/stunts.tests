@@ -4,7 +4,8 @@ import ../rules/chains { Side }
 import ./hand { hold }
 import ./playground { Playground, expect_full_length, play, within }
 import ./seat { Seat }
-import ./swing { expect_lawful_step, run, wraps }
+import ./referee { expect_lawful_step }
+import ./swing { run, wraps }
 
 // The counts after each press, from a new swing and with six seconds after each.
 fn counts_after(presses: [Stunt]) -> List<(Int, Int)> {

@@ -1,4 +1,5 @@
 import vectors { vec3 }
+import ./referee { expect_lawful_step }
 
 // Runs the swing, and returns the hardest impacts that it had.
 pub fn run(edit swing: Swing, seconds: F64) -> ignorable Impacts {
@@ -94,26 +95,6 @@ fn to_vector(parts: (i8, i8, i8)) -> Vector { vec3(F64(parts.0), F64(parts.1), F
 fn energy(seat: Seat) -> F64 {
   motion = seat.velocity.length_squared() + seat.spin().dot(seat.angular_momentum)
   gravity * seat.position.y + motion / 2.0
-}
-
-// Checks one step against the rules, from nothing but where the hooks were and where they are.
-pub fn expect_lawful_step(before: Swing, after: Swing) {
-  for side in Side.all {
-    (from, to) = (before.seat.hook(side), after.seat.hook(side))
-    counted = after.chains.winding(side).turns - before.chains.winding(side).turns
-    passed = passes_over(from, to)
-    could_miss = before.chains.winding(side).turns == 0 and to.x > frame.bar_end
-    is_on_the_line = min(from.z.abs(), to.z.abs()) < 2e-5
-    expect counted == passed or (could_miss and counted == 0) or is_on_the_line
-    expect (to - frame.nearest_on_bar(to)).length() > frame.bar_radius
-    expect after.slack(side) >= -0.01
-  }
-}
-
-fn passes_over(from: Vector, to: Vector) -> Int {
-  if (from.z < 0.0) == (to.z < 0.0) { return 0 }
-  height = from.mix(to, from.z / (from.z - to.z)).y
-  if height < frame.bar_height { 0 } else if from.z < 0.0 { 1 } else { -1 }
 }
 
 fn expect_lawful(blows: [Blow]) {

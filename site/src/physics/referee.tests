@@ -1,0 +1,116 @@
+// A plain second opinion on each step. It has its own figures and its own geometry, and calls none
+// of the code that it judges, so that one slip can't change both. Lengths are in meters.
+import math { pi, tau }
+import vectors { vec3 }
+import ../rules/chains { Side }
+import ./frame { Vector }
+import ./swing { Swing }
+
+const bar_height = 2.55
+const bar_radius = 0.044
+const bar_end = 0.33
+
+// Checks one step against the rules, from where the hooks were and where they are.
+pub fn expect_lawful_step(before: Swing, after: Swing) {
+  braid = Braid(after)
+  twist = twist_of(after, braid)
+  for side in Side.all {
+    (from, to) = (hook_of(before, side), hook_of(after, side))
+    (was, now) = (before.chains.winding(side).turns, after.chains.winding(side).turns)
+    expect now - was == if was == 0 and misses_bar(side, to) { 0 } else { passes_over(from, to) }
+    expect (to - vec3(min(to.x, bar_end), bar_height, 0.0)).length() > bar_radius
+
+    // The account rounds each length down to a micrometer.
+    wrapped = min(coil_of(after, side).abs() / tau * 0.36, 1.8)
+    twisted = min(max(twist.abs() - pi, 0.0) / tau * 0.07, 1.8 - wrapped)
+    lengths = after.chains.lengths(side)
+    expect (F64(lengths.wrapped) / 1e6).is_near(wrapped, 3e-6)
+    expect (F64(lengths.twisted) / 1e6).is_near(twisted, 3e-6)
+
+    slack = 1.8 - wrapped - twisted - span_of(after, side, braid)
+    expect after.slack(side).is_near(slack, 3e-6) and after.slack(side) >= -0.01
+  }
+}
+
+fn bolt_x(side: Side) -> F64 {
+  if side == :left { -0.25 } else { 0.25 }
+}
+
+fn hook_of(swing: Swing, side: Side) -> Vector {
+  swing.seat.position + swing.seat.rotation.rotate(vec3(bolt_x(side), 0.15, 0.0))
+}
+
+// How far a point is ahead of the bar and above it, in whole hundredths of a millimeter.
+fn sighting(point: Vector) -> (F64, F64) {
+  ((-point.z * 1e5).round(), ((point.y - bar_height) * 1e5).round())
+}
+
+fn passes_over(from: Vector, to: Vector) -> Int {
+  ((from_ahead, from_above), (to_ahead, to_above)) = (sighting(from), sighting(to))
+  if (from_ahead > 0.0) == (to_ahead > 0.0) { return 0 }
+  height = from_above + (to_above - from_above) * from_ahead / (from_ahead - to_ahead)
+  if height <= 0.0 { 0 } else if from_ahead > 0.0 { 1 } else { -1 }
+}
+
+// The bar catches any chain that's still alongside it 35 cm out, or at its hook if that's nearer.
+fn misses_bar(side: Side, hook: Vector) -> Bool {
+  distance = (hook.y - bar_height).hypot(hook.z)
+  slope = (hook.x - bolt_x(side)) / distance
+  hook.x > bar_end and slope * 0.35 > bar_end - bolt_x(side)
+}
+
+// How far round the bar a chain lies on it, in radians, but to a thousandth of a degree. That
+// begins once the chain is above level.
+fn coil_of(swing: Swing, side: Side) -> F64 {
+  (ahead, above) = sighting(hook_of(swing, side))
+  size = (ahead.abs().atan2(0.0 - above).to_degrees() * 1000.0).round() / 1000.0
+  degrees = F64(swing.chains.winding(side).turns) * 360.0 + (if ahead > 0.0 { size } else { -size })
+  (degrees - degrees.clamp(-90.0, 90.0)).to_radians()
+}
+
+// A turn of the coil is 36 cm round, and creeps 5.5 cm toward the tower.
+fn top_of(swing: Swing, side: Side) -> Vector {
+  (coil, radius) = (coil_of(swing, side), 0.36 / tau)
+  x = bolt_x(side) - 0.055 * coil.abs() / tau
+  vec3(x, bar_height - radius * coil.cos(), -radius * coil.sin())
+}
+
+// The lines from the left top to the right one, from the left hook to the right one, and down from
+// the middle of the first to the middle of the second.
+data Braid { tops: Vector, hooks: Vector, drop: Vector }
+
+fn Braid.new(swing: Swing) -> Braid {
+  (left_top, right_top) = (top_of(swing, :left), top_of(swing, :right))
+  (left_hook, right_hook) = (hook_of(swing, :left), hook_of(swing, :right))
+  Braid {
+    tops: right_top - left_top,
+    hooks: right_hook - left_hook,
+    drop: (left_hook + right_hook - left_top - right_top) / 2.0,
+  }
+}
+
+// The angle from the tops' line to the hooks', for someone who looks down between the chains.
+fn Braid.angle(self) -> F64 {
+  down = @drop.normalize_or_zero()
+  @tops.cross(@hooks).dot(down).atan2(@tops.cross(down).dot(@hooks.cross(down)))
+}
+
+// The twist in radians, with its whole turns taken from the count.
+fn twist_of(swing: Swing, braid: Braid) -> F64 {
+  counted = F64(swing.chains.twist.angle()) / 360_000.0 * tau
+  measured = braid.angle() + ((counted - braid.angle()) / tau).round() * tau
+  expect counted.is_near(measured, 3e-5)
+  measured
+}
+
+// The length that a chain needs. One that has crossed the other goes in to meet it and out again,
+// though that counts for less and less in the last 30 cm before the bar.
+fn span_of(swing: Swing, side: Side, braid: Braid) -> F64 {
+  straight = hook_of(swing, side) - top_of(swing, side)
+  if swing.chains.twist.turns == 0 { return straight.length() }
+  down = braid.drop.normalize_or_zero()
+  sideways = (braid.tops.cross(down).length() + braid.hooks.cross(down).length()) / 2.0
+  braided = straight.dot(down).hypot(sideways)
+  share = min(braid.drop.length() / 0.3, 1.0)
+  (share * braided * braided + (1.0 - share) * straight.length_squared()).sqrt()
+}
