@@ -56,9 +56,16 @@ pub fn coil_point(side: Side, angle: F64) -> Vector {
 pub fn nearest_on_bar(point: Vector) -> Vector { vec3(min(point.x, bar_end), bar_height, 0.0) }
 
 pub fn leans_past_end(side: Side, hook: Vector) -> Bool {
+  // No chain gets round the end while its hook is still alongside the bar.
+  claim if is_in_park(hook) and hook.x < 0.329_999 { not result }
+
   bolt = coil_point(side, 0.0)
   share = catching_radius / max(from_axis(hook).length(), catching_radius)
   bolt.mix(hook, share).x > bar_end
+}
+
+spec fn is_in_park(point: Vector) -> Bool {
+  point.x.abs() <= 100.0 and point.y.abs() <= 100.0 and point.z.abs() <= 100.0
 }
 
 // The part of a vector that's at right angles to a unit direction.

@@ -65,6 +65,14 @@ pub fn Chains.lengths(self, side: Side) -> Lengths {
   // A wrap is never free.
   claim if chain.turns != 0 { result.hanging < chain_length }
 
+  // The counts that the page shows agree with its lengths, wherever in a turn the seat is. A wrap
+  // takes 36 cm, and a turn of twist takes 7.
+  spec wraps = chain.turns.abs()
+  spec twists = @twist.turns.abs()
+  claim min(wraps * 360_000 - 270_000, 1_800_000) <= result.wrapped <= wraps * 360_000 + 90_000
+  claim result.twisted <= twists * 70_000
+  claim result.hanging == 0 or result.twisted >= (twists - 1) * 70_000
+
   share_out(@winding(side).angle(), @twist.angle())
 }
 
