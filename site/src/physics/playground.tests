@@ -155,6 +155,12 @@ test "however rough the play, every step keeps the rules" (seed: u64) {
   _ = after_rough_play(seed)
 }
 
+// In turn, the seat cartwheels, a chain goes round the free end, a hook darts past the axis beyond
+// that end, the hooks come right up to the bar, and the seat is reeled in there.
+test "a twist that leaps in one step doesn't gain or lose a turn" {
+  _ = after_rough_play(each(730, 472, 5699, 1467, 7527))
+}
+
 test "rough play that once wedged the seat against the bar can be unwound" {
   var playground = after_rough_play(each(138, 530, 902, 1522, 2334, 2562, 4868))
   expect_full_length(edit playground)

@@ -14,6 +14,7 @@ const bar_end = 0.33
 pub fn expect_lawful_step(before: Swing, after: Swing) {
   braid = Braid(after)
   twist = twist_of(after, braid)
+  expect_real_twisting(before, after, braid)
   for side in Side.all {
     (from, to) = (hook_of(before, side), hook_of(after, side))
     (was, now) = (before.chains.winding(side).turns, after.chains.winding(side).turns)
@@ -92,7 +93,67 @@ fn Braid.new(swing: Swing) -> Braid {
 // The angle from the tops' line to the hooks', for someone who looks down between the chains.
 fn Braid.angle(self) -> F64 {
   down = @drop.normalize_or_zero()
-  @tops.cross(@hooks).dot(down).atan2(@tops.cross(down).dot(@hooks.cross(down)))
+  size = @tops.cross(@hooks).dot(down).abs().atan2(@tops.cross(down).dot(@hooks.cross(down)))
+  if @skew() > 0.0 { size } else { -size }
+}
+
+// This changes sign whenever the chains are in one plane, either side by side or crossing.
+fn Braid.skew(self) -> F64 { @tops.cross(@hooks).dot(@drop) }
+
+fn Braid.mix(self, other: Braid, share: F64) -> Braid {
+  Braid {
+    tops: @tops.mix(other.tops, share),
+    hooks: @hooks.mix(other.hooks, share),
+    drop: @drop.mix(other.drop, share),
+  }
+}
+
+// However far the twist leaps, it gains or loses a turn only where the chains cross.
+fn expect_real_twisting(before: Swing, after: Swing, to: Braid) {
+  from = Braid(before)
+  counted = F64(after.chains.twist.angle() - before.chains.twist.angle()) / 360_000.0
+  expect counted.is_near((to.angle() - from.angle()) / tau + F64(crossings(from, to)), 1e-5)
+}
+
+// How often the chains cross as their four ends move in straight lines, less how often they cross
+// back. The skew is then a cubic, which changes sign at most once between its turning points.
+fn crossings(from: Braid, to: Braid) -> Int {
+  stops = [0.0] + turning_points(from, to) + [1.0]
+  var count = 0
+  for i in 1..stops.size {
+    var early = stops[i - 1], late = stops[i]
+    was_positive = from.mix(to, early).skew() > 0.0
+    if (from.mix(to, late).skew() > 0.0) == was_positive { continue }
+    for _ in 0..50 {
+      middle = (early + late) / 2.0
+      if (from.mix(to, middle).skew() > 0.0) == was_positive {
+        early = middle
+      } else {
+        late = middle
+      }
+    }
+
+    if from.mix(to, early).angle().abs() > pi / 2.0 {
+      count += if was_positive { 1 } else { -1 }
+    }
+  }
+
+  count
+}
+
+// The shares of the way at which the skew, a t³ + b t² + c t + d, stops rising or falling.
+fn turning_points(from: Braid, to: Braid) -> List<F64> {
+  a = Braid {
+    tops: to.tops - from.tops,
+    hooks: to.hooks - from.hooks,
+    drop: to.drop - from.drop,
+  }.skew()
+
+  b = (to.skew() + from.mix(to, -1.0).skew()) / 2.0 - from.skew()
+  c = to.skew() - from.skew() - a - b
+  if b * b <= 3.0 * a * c { return [] }
+  far = -b - (b * b - 3.0 * a * c).sqrt() * (if b < 0.0 { -1.0 } else { 1.0 })
+  [min(c / far, far / (3.0 * a)), max(c / far, far / (3.0 * a))].filter(share => 0.0 < share < 1.0)
 }
 
 // The twist in radians, with its whole turns taken from the count.

@@ -9,6 +9,9 @@ import ../rules/winding { Place }
 const shortest_lever = 0.005
 const shortest_spine = 0.16
 
+// Halving a step's move this often leaves a few micrometers at most.
+const most_halvings = 16
+
 // Half of the line from the left chain to the right one, at the top or the bottom, as it's seen
 // along the spine.
 pub data Spread { direction: Vector, width: F64, lean: F64 }
@@ -28,18 +31,32 @@ pub fn top_of(chains: Chains, side: Side) -> Vector {
   frame.coil_point(side, coil_angle(chains, side))
 }
 
-pub fn Rigging.new(chains: Chains, seat: Seat) -> Rigging {
+// The chains' four ends, as the point midway between their tops, the line from there to midway
+// between their hooks, and the lines from the left chain to the right one at the top and the
+// bottom.
+pub data Ends { top: Vector, drop: Vector, upper: Vector, lower: Vector }
+Ends is vector
+
+pub fn Ends.new(chains: Chains, seat: Seat) -> Ends {
   (left_top, right_top) = (top_of(chains, :left), top_of(chains, :right))
   (left_hook, right_hook) = (seat.hook(:left), seat.hook(:right))
   top = left_top.mix(right_top, 0.5)
-  drop = left_hook.mix(right_hook, 0.5) - top
-  spine = drop.normalize() else -frame.upward
-  Rigging {
+  Ends {
     top,
+    drop: left_hook.mix(right_hook, 0.5) - top,
+    upper: right_top - left_top,
+    lower: right_hook - left_hook,
+  }
+}
+
+pub fn Ends.rigging(self) -> Rigging {
+  spine = @drop.normalize() else -frame.upward
+  Rigging {
+    top: @top,
     spine,
-    length: drop.length(),
-    upper: spread(right_top - left_top, spine),
-    lower: spread(right_hook - left_hook, spine),
+    length: @drop.length(),
+    upper: spread(@upper, spine),
+    lower: spread(@lower, spine),
   }
 }
 
@@ -56,6 +73,31 @@ fn spread(left_to_right: Vector, spine: Vector) -> Spread {
 pub fn Rigging.twist_place(self) -> Place {
   (upper, lower) = (@upper.direction, @lower.direction)
   Place.of(upper.cross(lower).dot(@spine), -upper.dot(lower))
+}
+
+// The places that the twist's dial goes through as the chains' ends move in straight lines. Where a
+// spread is seen nearly end on, or the spine is short, the dial can go more than half round in one
+// step. Its last place alone would then have it go the other way, and be out by a whole turn.
+pub fn twist_route(from: Ends, to: Ends, halvings: Int = most_halvings) -> List<Place> {
+  claim result.last() == to.rigging().twist_place()
+
+  rigging = to.rigging()
+  if halvings <= 0 or rigging.is_small_move(to - from) { return [rigging.twist_place()] }
+  middle = (from + to) / 2.0
+  twist_route(from, middle, halvings: halvings - 1)
+    + twist_route(middle, to, halvings: halvings - 1)
+}
+
+// Whether a move to here shifted each spread by at most half of its width, as it's seen along the
+// spine. The dial has then gone less than a quarter of the way round.
+fn Rigging.is_small_move(self, move: Ends) -> Bool {
+  tilt = move.drop.length() / max(@length, 1e-12)
+  @upper.is_small_shift(move.upper.length(), tilt)
+    and @lower.is_small_shift(move.lower.length(), tilt)
+}
+
+fn Spread.is_small_shift(self, distance: F64, tilt: F64) -> Bool {
+  distance + 2.0 * (@width + @lean.abs()) * tilt <= @width
 }
 
 // The braid's pull fades out as the hooks come up to the bar, where the spine has no clear

@@ -3,7 +3,7 @@ import ../rules/chains { Chains, Side, to_meters }
 import ../rules/winding
 import ./contacts
 import ./frame { Vector, across, limited }
-import ./rigging { Rigging }
+import ./rigging { Ends, Rigging, twist_route }
 import ./seat { Limit, Seat, hook_rise }
 
 pub const step_seconds = 1.0 / 480.0
@@ -43,7 +43,9 @@ pub fn Impacts.or_harder(self, other: Impacts) -> Impacts {
 
 pub data Swing { seat: Seat = Seat {}, chains: Chains = Chains {} }
 
-pub fn Swing.rigging(self) -> Rigging { Rigging(@chains, @seat) }
+fn Swing.ends(self) -> Ends { Ends(@chains, @seat) }
+
+pub fn Swing.rigging(self) -> Rigging { @ends().rigging() }
 
 // How much of a chain is loose, in meters.
 pub fn Swing.slack(self, side: Side) -> F64 { @rigging().slack(@chains, @seat.hook(side), side) }
@@ -97,8 +99,9 @@ spec fn has_followed(before: Swing, after: Swing) -> Bool {
 
 spec fn has_followed_twist(before: Swing, after: Swing) -> Bool {
   (from, to) = (before.chains.twist, after.chains.twist)
+  route = twist_route(before.ends(), after.ends())
   to.place == after.rigging().twist_place()
-    and to.turns == from.turns + winding.crossing(from.place, to.place)
+    and to.turns == from.turns + winding.crossings(from.place, route)
 }
 
 spec fn has_followed_hook(before: Chains, after: Swing, side: Side) -> Bool {
@@ -186,7 +189,7 @@ fn Swing.moved_to(self, take seat: Seat) -> Swing? {
 
   for _ in 0..reeling_tries {
     var next = Swing { seat, chains: @chains }
-    next.count_turns()
+    next.count_turns(@ends())
     if next.is_within_reach() { return next }
     seat.position -= next.rigging().spine * reeling_stride
     if contacts.is_buried(seat) { return none }
@@ -195,13 +198,13 @@ fn Swing.moved_to(self, take seat: Seat) -> Swing? {
   none
 }
 
-fn Swing.count_turns(edit self) {
+fn Swing.count_turns(edit self, from: Ends) {
   for side in Side.all {
     hook = @seat.hook(side)
     @chains.follow(side, frame.place_of(hook), frame.leans_past_end(side, hook))
   }
 
-  @chains.twist.follow(@rigging().twist_place())
+  @chains.twist.follow_route(twist_route(from, @ends()))
 }
 
 // The spin at which the seat would keep the same face toward the bar.

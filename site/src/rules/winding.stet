@@ -83,6 +83,20 @@ pub fn Winding.follow(edit self, to: Place, is_past_end: Bool = false) {
   @place = to
 }
 
+// Moves in a straight line to each of these places in turn.
+pub fn Winding.follow_route(edit self, route: [Place]) {
+  claim @place == (route.last() else old @place)
+  claim @turns == old @turns + crossings(old @place, route)
+
+  for place in route { @follow(place) }
+}
+
+pub spec fn crossings(start: Place, route: [Place]) -> Int {
+  end = route.last() else return 0
+  earlier = route[..route.size - 1]
+  crossings(start, earlier) + crossing(earlier.last() else start, end)
+}
+
 // However often something wavers over the top, going back takes off just what going there put on.
 pub proof fn going_back_undoes_a_move(from: Place, to: Place) {
   claim crossing(from, to) + crossing(to, from) == 0

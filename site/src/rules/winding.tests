@@ -41,6 +41,14 @@ test "a line through the axis itself doesn't pass over it" {
   expect crossing(Place { ahead: 5, above: 5 }, Place { ahead: -5, above: -5 }) == 0
 }
 
+test "a route can go the long way round, where a single move would take the short one" {
+  var winding = Winding()
+  winding.follow_route([place_at(100), place_at(200)])
+  expect winding.angle() == 200_000
+  winding.follow(place_at(0))
+  expect winding.angle() == 360_000
+}
+
 test "the angle is the sum of the moves, whatever their sizes" (moves: List<i8>) {
   var winding = Winding(), degrees = 0
   for move in moves {
