@@ -3,7 +3,7 @@ import ../rules/chains { Side }
 import ./droop { Droop }
 import ./frame { Vector }
 import ./hand { Hand }
-import ./stunts { Performance, Stunt }
+import ./stunts { Performance, Stunt, is_throw }
 import ./swing { Impacts, Swing, is_counted, is_unmoved, step_seconds }
 
 pub type Playground {
@@ -33,7 +33,11 @@ pub fn Playground.hold(edit self, with_hand: Hand) {
   @hand = with_hand
 }
 
-pub fn Playground.perform(edit self, stunt: Stunt) { @performance = Performance(stunt, @swing) }
+pub fn Playground.perform(edit self, stunt: Stunt) {
+  claim @performance is some(begun) and begun.stunt == stunt and begun.seconds == 0.0
+
+  @performance = Performance(stunt, @swing)
+}
 
 // Without a velocity, the seat keeps the one that it has.
 pub fn Playground.let_go(edit self, velocity: Vector?) {
@@ -83,6 +87,15 @@ fn after_step(take playground: Playground) -> Playground {
 fn Playground.step(edit self) -> Impacts {
   // No stunt or hand can get round the rules that the swing keeps.
   claim is_counted(old @swing, @swing)
+
+  // A throw button that's been pressed goes on until it has thrown, for less than four seconds.
+  claim if old @performance is some(was) and is_throw(was.stunt) {
+    match @performance {
+      some(now) =>
+        now.stunt == was.stunt and now.seconds == was.seconds + step_seconds and now.seconds < 4.0
+      none => hand.throw called and @hand is none
+    }
+  }
 
   if edit @performance is some(performance) {
     @hand = performance.step(edit @swing)

@@ -11,7 +11,7 @@ pub fn play(edit playground: Playground, stunt: Stunt, pause: F64) {
   for _ in 0..(pause / step_seconds).to_int_clamped() { step_lawfully(edit playground) }
 }
 
-fn step_lawfully(edit playground: Playground) {
+pub fn step_lawfully(edit playground: Playground) {
   before = copy playground.swing
   _ = playground.step()
   expect_lawful_step(before, playground.swing)
@@ -129,7 +129,7 @@ test "after straight hurls, the seat's wobble dies away" {
 }
 
 // Up to nine stunts and wild throws, one after another.
-fn after_rough_play(seed: u64) -> Playground {
+pub fn after_rough_play(seed: u64) -> Playground {
   var chance = random.new(seed), playground = Playground()
   for _ in 0..=chance.below(9) {
     if chance.below(3) == 0 {

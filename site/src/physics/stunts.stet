@@ -22,20 +22,35 @@ const most_wraps = chain_length / length_per_wrap
 const wind_up_turns = 6.0
 const drawing_back_seconds = 0.7
 
+// A seat that can't be straightened in this time is thrown as it is, which usually frees it.
+const longest_hold_seconds = 4.0
+
 // A seat that's wedged against the bar may never get where it's being taken.
 const patience_seconds = 25.0
 
 // A stunt that's under way, and the twist that the chains had when it began.
-pub type Performance { pub readonly stunt: Stunt, first_twist: F64, seconds: F64 = 0.0 }
+pub type Performance {
+  pub readonly stunt: Stunt,
+  first_twist: F64,
+  pub readonly seconds: F64 = 0.0,
+}
+  claim @seconds >= 0.0
 
 pub fn Performance.new(stunt: Stunt, swing: Swing) -> Performance {
+  claim result.stunt == stunt and result.seconds == 0.0
+
   Performance { stunt, first_twist: radians(swing.chains.twist.angle()) }
 }
 
 // Returns what the hand does for the next step, or none once the stunt is over.
 pub fn Performance.step(edit self, edit swing: Swing) -> Hand? {
+  claim @stunt == old @stunt and @seconds == old @seconds + step_seconds
+
+  // A throw button lets go only by throwing, and does that within four seconds.
+  claim if is_throw(@stunt) { (result is none) == hand.throw called }
+  claim if is_throw(@stunt) and @seconds >= 4.0 { result is none }
+
   @seconds += step_seconds
-  if @seconds > patience_seconds { return none }
   match @stunt {
     :push => nudge(edit swing, forward * 1.8, 0.0)
     :shove => nudge(edit swing, forward * 1.6 + rightward * 1.7, 3.5)
@@ -47,6 +62,8 @@ pub fn Performance.step(edit self, edit swing: Swing) -> Hand? {
     :unwind => @unwind(swing)
   }
 }
+
+pub spec fn is_throw(stunt: Stunt) -> Bool { stunt is :toss | :hurl | :hurl_crooked | :hurl_back }
 
 // A push goes whichever way the seat is already going, so that several of them add up.
 fn nudge(edit swing: Swing, push: Vector, spin: F64) -> Hand? {
@@ -79,7 +96,8 @@ fn crooked_slant(swing: Swing) -> F64 {
 fn Performance.throw(self, edit swing: Swing, throw: Throw) -> Hand? {
   direction = F64(throw.direction)
   angle = -0.45 * direction
-  if @seconds < drawing_back_seconds or not (@is_braided() or @is_ready_to_throw(swing)) {
+  is_ready = @is_braided() or @is_ready_to_throw(swing) or @seconds >= longest_hold_seconds
+  if @seconds < drawing_back_seconds or not is_ready {
     return @draw_back(swing, angle, throw.slant)
   }
 
@@ -108,8 +126,8 @@ fn Performance.draw_back(self, swing: Swing, angle: F64, slant: F64) -> Hand {
   (position, rigging) = (swing.seat.position, swing.rigging())
   bearing = radians(frame.place_of(position).bearing())
 
-  // A seat that takes this long has an end caught on the bar, so now and then it's lifted off.
-  if @seconds > 2.0 and @seconds.floor_mod(2.0) < 0.6 {
+  // A seat that takes this long has an end caught on the bar, so it's lifted off.
+  if 2.0 < @seconds < 2.6 {
     return :carrying(frame.around_bar(position.x, 2.2 * bearing.sign(), 0.7))
   }
 
@@ -142,6 +160,7 @@ fn Throw.rise(self, swing: Swing) -> F64 {
 
 // A twisted seat that's tight against the bar is worked loose, by untwisting and carrying in turn.
 fn Performance.unwind(self, swing: Swing) -> Hand? {
+  if @seconds > patience_seconds { return none }
   is_wedged = swing.chains.twist.turns != 0 and swing.reach() < 0.45
   if is_wedged and @seconds.floor_mod(2.0) > 1.0 { :winding(0.0) } else { carry_back(swing) }
 }

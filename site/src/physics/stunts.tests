@@ -2,7 +2,9 @@ import random
 import extra/space { Quat }
 import ../rules/chains { Side }
 import ./hand { hold }
-import ./playground { Playground, expect_full_length, play, within }
+import ./playground {
+  Playground, after_rough_play, expect_full_length, play, step_lawfully, within,
+}
 import ./seat { Seat }
 import ./referee { expect_lawful_step }
 import ./swing { run, wraps }
@@ -212,6 +214,50 @@ test "a throw doesn't undo a wind-up, or wait for it" {
   playground.perform(:hurl)
   playground.advance(0.75)
   expect playground.performance is none and playground.swing.chains.twist.turns == 6
+}
+
+// Whatever comes of it, the hand has to let go within four seconds, and with the seat flying.
+fn expect_thrown(swing: Swing, stunt: Stunt) {
+  var playground = Playground(swing: swing)
+  playground.perform(stunt)
+  for _ in 0..=4 * 480 {
+    if playground.performance is not none { step_lawfully(edit playground) }
+  }
+
+  expect playground.performance is none and playground.hand is none
+  expect playground.swing.seat.velocity.length() > 1.5
+}
+
+test "a twist that's wedged under four wraps is thrown as it is, and a hurl back frees it" {
+  set_time_limit(120s)
+  (there, back, direction) = each((Stunt.hurl, Stunt.hurl_back, 1), (:hurl_back, :hurl, -1))
+  var playground = Playground()
+  for stunt in times(4, there) + [:wind_up] {
+    playground.perform(stunt)
+    playground.advance(6.0)
+  }
+
+  playground.advance(54.0)
+  expect wraps(playground.swing) == (4 * direction, 4 * direction)
+  expect playground.swing.chains.twist.turns == 1
+  for stunt in throws { expect_thrown(playground.swing, stunt) }
+  play(edit playground, back, 30.0)
+  expect wraps(playground.swing) == (3 * direction, 3 * direction)
+  expect not shows_twist(playground.swing)
+}
+
+test "each throw button throws, however rough the play before it" (seed: u64) {
+  set_time_limit(120s)
+  swing = after_rough_play(seed).swing
+  for stunt in throws { expect_thrown(swing, stunt) }
+}
+
+test "each throw button throws a swing that's twisted, or more lopsided than it promises for" {
+  set_time_limit(120s)
+  var swing = wrapped(each((0, 0), (3, 3), (4, 4), (-4, -4), (5, 5), (4, 0), (-3, 0), (1, 4)))
+  hold(edit swing, :winding(each(-6.0, 0.0, 8.0, 60.0)), 2.0)
+  run(edit swing, 1.0)
+  for stunt in throws { expect_thrown(swing, stunt) }
 }
 
 // The swing six seconds after a throw by hand, with these speeds forward and to the right.
