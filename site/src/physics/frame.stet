@@ -55,6 +55,10 @@ pub fn coil_point(side: Side, angle: F64) -> Vector {
 
 pub fn nearest_on_bar(point: Vector) -> Vector { vec3(min(point.x, bar_end), bar_height, 0.0) }
 
+pub fn is_outside_bar(point: Vector) -> Bool {
+  (point - nearest_on_bar(point)).length() > bar_radius
+}
+
 pub fn leans_past_end(side: Side, hook: Vector) -> Bool {
   // No chain gets round the end while its hook is still alongside the bar.
   claim if is_in_park(hook) and hook.x < 0.329_999 { not result }

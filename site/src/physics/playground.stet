@@ -13,13 +13,13 @@ pub type Playground {
   droops: [Droop; 2],
   unspent_seconds: F64 = 0.0,
 }
-  claim @swing.is_within_reach()
+  claim @swing.is_possible()
 
   // Only the passing of time moves the seat or changes a count.
   claim every method except [advance, step] { is_unmoved(old @swing, @swing) }
 
 pub fn Playground.new(swing: Swing = Swing {}) -> Playground {
-  require swing.is_within_reach()
+  require swing.is_possible()
   claim identical(result.swing, swing)
 
   Playground { swing, droops: [Droop(swing, :left), Droop(swing, :right)] }

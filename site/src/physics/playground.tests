@@ -161,6 +161,11 @@ test "a twist that leaps in one step doesn't gain or lose a turn" {
   _ = after_rough_play(each(730, 472, 5699, 1467, 7527))
 }
 
+test "a seat that's whipped round into its last wrap doesn't sink a hook into the bar" {
+  var playground = after_rough_play(each(3706, 4732))
+  expect_full_length(edit playground)
+}
+
 test "rough play that once wedged the seat against the bar can be unwound" {
   var playground = after_rough_play(each(138, 530, 902, 1522, 2334, 2562, 4868))
   expect_full_length(edit playground)

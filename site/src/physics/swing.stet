@@ -52,9 +52,15 @@ pub fn Swing.slack(self, side: Side) -> F64 { @rigging().slack(@chains, @seat.ho
 
 pub fn Swing.least_slack(self) -> F64 { min(@slack(:left), @slack(:right)) }
 
-pub fn Swing.is_within_reach(self) -> Bool {
+fn Swing.is_within_reach(self) -> Bool {
   @slack(:left) >= -most_stretch and @slack(:right) >= -most_stretch
 }
+
+fn Swing.is_clear_of_bar(self) -> Bool {
+  frame.is_outside_bar(@seat.hook(:left)) and frame.is_outside_bar(@seat.hook(:right))
+}
+
+pub fn Swing.is_possible(self) -> Bool { @is_within_reach() and @is_clear_of_bar() }
 
 // How far from the bar the seat hangs, on the shorter of its chains.
 pub fn Swing.reach(self) -> F64 {
@@ -113,7 +119,7 @@ spec fn has_followed_hook(before: Chains, after: Swing, side: Side) -> Bool {
 
 pub fn Swing.step(edit self, is_held: Bool = false) -> Impacts {
   claim is_counted(old self, self)
-  claim if (old self).is_within_reach() { @is_within_reach() }
+  claim if (old self).is_possible() { @is_possible() }
 
   impacts = @feel_forces()
   var seat = copy @seat
@@ -123,7 +129,7 @@ pub fn Swing.step(edit self, is_held: Bool = false) -> Impacts {
     return impacts
   }
 
-  // The chains have run out, so the seat is snagged where it was.
+  // The chains have run out or a hook has hit the bar, so the seat is snagged where it was.
   @seat.velocity = frame.zero
   @seat.angular_momentum = frame.zero
   if @loosened(is_held) is some(next) { self = next }
@@ -132,7 +138,7 @@ pub fn Swing.step(edit self, is_held: Bool = false) -> Impacts {
 
 // The swing after a small shake that gives its tighter chain more slack, if there is one.
 fn Swing.loosened(self, is_held: Bool) -> Swing? {
-  claim if result is some(next) { next.is_within_reach() }
+  claim if result is some(next) { next.is_possible() }
   claim if result is some(next) { has_followed(self, next) }
 
   for axis in [frame.upward, frame.forward, frame.rightward] {
@@ -180,17 +186,21 @@ fn Swing.hardest(self, limits: [Limit]) -> F64 {
   limits.map(limit => @seat.impact(limit, step_seconds)).max() else 0.0
 }
 
-// The swing with its seat in a new place, or none if the chains can't reach. The solver takes each
-// limit to be flat for the length of a step, which is false where a hook darts past the end of the
-// bar. So a seat that has gone too far is reeled in, if nothing's in its way.
+// The swing with its seat in a new place, or none if the chains can't reach or a hook would be in
+// the bar. The solver takes each limit to be flat for the length of a step, which is false where a
+// hook darts past the end of the bar. So a seat that has gone too far is reeled in, if nothing's in
+// its way.
 fn Swing.moved_to(self, take seat: Seat) -> Swing? {
-  claim if result is some(next) { next.is_within_reach() }
+  claim if result is some(next) { next.is_possible() }
   claim if result is some(next) { has_followed(self, next) }
 
   for _ in 0..reeling_tries {
     var next = Swing { seat, chains: @chains }
     next.count_turns(@ends())
-    if next.is_within_reach() { return next }
+    if next.is_within_reach() {
+      return if next.is_clear_of_bar() { next } else { none }
+    }
+
     seat.position -= next.rigging().spine * reeling_stride
     if contacts.is_buried(seat) { return none }
   }
