@@ -162,7 +162,11 @@ fn Throw.rise(self, swing: Swing) -> F64 {
 fn Performance.unwind(self, swing: Swing) -> Hand? {
   if @seconds > patience_seconds { return none }
   is_wedged = swing.chains.twist.turns != 0 and swing.reach() < 0.45
-  if is_wedged and @seconds.floor_mod(2.0) > 1.0 { :winding(0.0) } else { carry_back(swing) }
+
+  // So is one whose right hook keeps catching the end of the bar.
+  is_catching = swing.chains.left.turns.abs() >= 4 and @seconds > 3.0
+  is_untwisting = (is_wedged or is_catching) and @seconds.floor_mod(2.0) > 1.0
+  if is_untwisting { :winding(0.0) } else { carry_back(swing) }
 }
 
 // Carries the seat back the way that it came, and then takes out the twist. The right chain is
@@ -179,7 +183,9 @@ fn carry_back(swing: Swing) -> Hand? {
     return :carrying(frame.around_bar(0.0, bearing, (swing.reach() * 0.85).clamp(0.35, 1.2)))
   }
 
-  :carrying(frame.around_bar(0.35, bearing, 0.55))
+  // With four wraps on the left chain, the right hook only just reaches past the end.
+  is_tight = left.turns.abs() >= 4 and right.turns == 0
+  :carrying(frame.around_bar(if is_tight { 0.6 } else { 0.35 }, bearing, 0.55))
 }
 
 fn is_at_rest(swing: Swing) -> Bool {

@@ -289,13 +289,30 @@ test "however hard it's flicked into its last wrap, it can be hurled the other w
   expect_full_length(edit playground)
 }
 
+// The swing two seconds after it's hauled anywhere and thrown at any speed.
+fn after_wild_throw(counts: (Int, Int), seed: u64) -> Swing {
+  var chance = random.new(seed), swing = wrapped(counts)
+  hold(edit swing, :carrying(within(edit chance, vec3(1.0, 1.75, 2.0)) + frame.upward * 1.75), 0.5)
+  hand.throw(edit swing, within(edit chance, vec3(6.0, 12.0, 16.0)))
+  run(edit swing, 2.0)
+  swing
+}
+
+// The left chain then has hardly enough length to let the right one back round the end of the bar.
+// With the last two seeds, the first try at that fails.
+test "chains that a wild throw has left five wraps apart can be unwound" {
+  set_time_limit(120s)
+  (left, seed) = each((4, 186), (4, 291), (4, 180), (-4, 17), (-4, 617), (4, 3499), (-4, 3938))
+  var playground = Playground(swing: after_wild_throw((left, 0), u64(seed)))
+  expect (wraps(playground.swing).0 - wraps(playground.swing).1).abs() == 5
+  expect_full_length(edit playground)
+}
+
 test "a seat that a wild throw has left resting on the bar is lifted off, and then thrown" {
   set_time_limit(120s)
   (counts, seed) = each(((4, 3), 104), ((3, 4), 608), ((3, 5), 850), ((4, 2), 297))
-  var chance = random.new(u64(seed)), swing = wrapped(counts)
-  hold(edit swing, :carrying(within(edit chance, vec3(1.0, 1.75, 2.0)) + frame.upward * 1.75), 0.5)
-  hand.throw(edit swing, within(edit chance, vec3(6.0, 12.0, 16.0)))
-  run(edit swing, 10.0)
+  var swing = after_wild_throw(counts, u64(seed))
+  run(edit swing, 8.0)
   expect not is_below_bar(swing) and swing.seat.velocity.length() < 0.2
   for stunt in throws { expect_kept_promise(swing, stunt) }
 }
