@@ -50,6 +50,9 @@ pub fn Performance.step(edit self, edit swing: Swing) -> Hand? {
   claim if is_throw(@stunt) { (result is none) == hand.throw called }
   claim if is_throw(@stunt) and @seconds >= 4.0 { result is none }
 
+  // Unless it gives up, Unwind holds on until every wrap and twist is out.
+  claim if @stunt == :unwind and result is none and @seconds <= 25.0 { swing.chains.is_unwound() }
+
   @seconds += step_seconds
   match @stunt {
     :push => nudge(edit swing, forward * 1.8, 0.0)
