@@ -176,3 +176,9 @@ test "rough play that wedges the seat without the chains' bunching or a shake ca
   var playground = after_rough_play(each(9588, 1911, 3108, 3701, 3766))
   expect_full_length(edit playground)
 }
+
+test "a seat that snags against the bar shakes itself loose, without a hand" {
+  var playground = after_rough_play(each(1502, 1911, 3108, 3701, 5211))
+  advance_lawfully(edit playground, 3.0)
+  expect playground.swing.least_slack() > -0.003
+}
