@@ -79,6 +79,7 @@ spec fn after_steps(start: Playground, count: Int) -> Playground {
   if count <= 0 { start } else { after_step(after_steps(start, count - 1)) }
 }
 
+// A claim can't call a method that edits, so this stands in for one.
 fn after_step(take playground: Playground) -> Playground {
   _ = playground.step()
   playground
@@ -94,6 +95,14 @@ fn Playground.step(edit self) -> Impacts {
       some(now) =>
         now.stunt == was.stunt and now.seconds == was.seconds + step_seconds and now.seconds < 4.0
       none => hand.throw called and @hand is none
+    }
+  }
+
+  // Nor is Unwind dropped early.
+  claim if old @performance is some(was) and was.stunt == :unwind {
+    match @performance {
+      some(now) => now.stunt == :unwind and now.seconds == was.seconds + step_seconds
+      none => (old @swing).chains.is_unwound() or was.seconds + step_seconds > 25.0
     }
   }
 

@@ -241,6 +241,8 @@ test "a twist that's wedged under four wraps is thrown as it is, and a hurl back
   expect wraps(playground.swing) == (4 * direction, 4 * direction)
   expect playground.swing.chains.twist.turns == 1
   for stunt in throws { expect_thrown(playground.swing, stunt) }
+  var unwound = Playground(swing: playground.swing)
+  expect_full_length(edit unwound)
   play(edit playground, back, 30.0)
   expect wraps(playground.swing) == (3 * direction, 3 * direction)
   expect not shows_twist(playground.swing)
