@@ -40,8 +40,9 @@ and a half, and throws it from below the bar.
   and changes neither count. A hurl the other way works as usual.
 
 That holds once the last throw has come down, whether the seat is at rest or still swinging. There's
-no promise while either chain shows any twisted length, or where the two counts differ by more than
-two.
+no promise of where it goes while either chain shows any twisted length, or where the two counts
+differ by more than two. It's still thrown, though: a seat that can't be straightened in four seconds
+is thrown as it is.
 
 ## The rules that it keeps
 
@@ -54,32 +55,49 @@ two.
 
 ### Proved
 
-- In each step of the motion, whatever the hand or a stunt does, a chain's count changes by one if
-  its hook's straight move passes over the bar's axis, with the sign of that direction, and
-  otherwise stays the same. The one exception is an unwrapped chain that leans past the free end,
-  which stays unwrapped. Working out where the hook is, and whether it leans that far, is only
-  tested.
+- Only a step of the motion moves the seat or changes a count. Taking hold, letting go and pressing
+  a trick's button don't, and a frame is nothing but whole steps. No handler but Start over's calls
+  for a new swing. That the page shows the latest swing, and doesn't put back an earlier one, is
+  only tested.
+- In each step, whatever the hand or a stunt does, a chain's count changes by one if its hook's
+  straight move passes over the bar's axis, with the sign of that direction, and otherwise stays the
+  same. The one exception is an unwrapped chain that leans past the free end, which stays unwrapped.
+  No chain leans that far while its hook is alongside the bar. Working out where the hook is, and
+  which chains beyond the end lean far enough, is only tested.
 - Swinging underneath never counts, and nor does rising on one side and falling back. Apart from
   that exception, a move back counts as the opposite of the move there.
+- In each step the twist follows the seat, whatever the wraps are. It's read at one or more points
+  along the move, ending where the seat does, and its count changes by the crossings between those
+  readings. Taking a reading, and taking enough of them not to miss a turn, is only tested.
 - A chain's hanging, wrapped and twisted lengths are never negative, and add up to exactly 180 cm,
   also when they're rounded for the page.
-- Winding further never lengthens a chain, and each further turn costs the same until it runs out.
-  Measuring the angle within a turn is only tested.
+- Winding further never lengthens a chain, and each further turn costs the same until it runs out:
+  36 cm for a wrap and 7 cm for a twist. Measuring the angle within a turn is only tested.
 - A chain that has no wraps, isn't crossed with the other and is below the bar hangs in full,
   whatever was done to it before.
+- Unless it's interrupted, Unwind holds on until both wrap counts and the twist's are zero, or until
+  it gives up after 25 seconds. That it gets there in time is only tested.
+- Unless it's interrupted, a throw button lets go within four seconds, and only by throwing, whatever
+  state the swing is in. How hard it throws, and where the seat goes, is only tested.
 
-No step leaves a hook more than 1 cm beyond the reach of its hanging length. That's checked at every
-step, which is refused otherwise, and it's proved that no step skips the check.
+### Checked at every step
+
+No step leaves a hook inside the bar, or more than 1 cm beyond the reach of its hanging length. A
+step that would is refused, and it's proved that nothing skips the check. Its measurements are only
+tested.
 
 ### Only tested
 
+- Each step of generated blows, hauls, stunts and rough play, against a referee that has its own
+  figures and geometry. It checks every pass over the bar and every miss, each chain's lengths and
+  slack, and that the twist gains or loses a turn only where the chains cross.
 - The motion: the pendulum's period, slack throws and crashes, the lift and the back-and-forth of a
-  twist, one-chain wraps, that hooks stay out of the bar, and that a free swing doesn't gain
-  noticeable energy. Generated blows, hauls and stunts are checked step by step against a separate
-  count of passes.
+  twist, one-chain wraps, and that a free swing doesn't gain noticeable energy.
 - What the throw buttons do. Each is pressed at all 49 pairs of counts within the limits, and on
   seats that swing, spin and tumble at random. Every pass over the bar is checked, and so is that the
-  hand has let go before it.
+  hand has let go before it. Outside the limits, it's checked that the seat flies off.
+- That Unwind gives back all of the length after random stunts and hard flicks, from seats that once
+  wedged, and from chains that are five wraps apart.
 - That the chain that's drawn goes round the bar, and round the other chain, as often as the
   figures say.
 - The page: its figures, the seat's place on the canvas, the sign, the keys, touch, interrupted
@@ -90,9 +108,13 @@ step, which is refused otherwise, and it's proved that no step skips the check.
 The chains are weightless, and touch only the bar and each other's braid, so a slack one can be seen
 to pass through the seat or the other chain.
 
+The twist is the seat's turn as it's seen along the chains. So it can change by about half a turn in
+an instant, when the seat cartwheels or swings out in line with the bar.
+
 A hard throw by hand can jam a seat that's wound right up to the bar, and it then stays there until a
-button or the pointer takes hold of it. Rarely, it wedges for good: in one of 15,000 sessions of rough
-random play Unwind couldn't free it, and gave up after 25 seconds. Start over always works.
+button or the pointer takes hold of it. Under four wraps, most of a turn of twist can wedge too. A
+hurl the other way frees that, and so does Unwind, which freed the seat after each of 32,000 sessions
+of rough random play. Start over always works.
 
 A hard throw can also leave the seat lying on the bar, with a hook above it, so that it never comes
 down. A throw button usually lifts it off first, but may take a chain over the bar in doing so.
@@ -103,7 +125,7 @@ Everything is in site/src.
 
 - **rules/** counts turns and shares out length, in whole numbers.
 - **physics/** hangs a rigid seat from that length, 480 steps a second. It has the hand and the
-  stunts too.
+  stunts too, and referee.tests, which judges each step in the tests.
 - **picture/** has the camera, and paints the park and the swing.
 - game.stet holds the state. stage, screen, controls, gauges, sign and sound make the page.
 
