@@ -292,8 +292,8 @@ test "however hard it's flicked into its last wrap, it can be hurled the other w
 }
 
 // The swing two seconds after it's hauled anywhere and thrown at any speed.
-fn after_wild_throw(counts: (Int, Int), seed: u64) -> Swing {
-  var chance = random.new(seed), swing = wrapped(counts)
+fn after_wild_throw(start: Swing, seed: u64) -> Swing {
+  var chance = random.new(seed), swing = copy start
   hold(edit swing, :carrying(within(edit chance, vec3(1.0, 1.75, 2.0)) + frame.upward * 1.75), 0.5)
   hand.throw(edit swing, within(edit chance, vec3(6.0, 12.0, 16.0)))
   run(edit swing, 2.0)
@@ -305,15 +305,39 @@ fn after_wild_throw(counts: (Int, Int), seed: u64) -> Swing {
 test "chains that a wild throw has left five wraps apart can be unwound" {
   set_time_limit(120s)
   (left, seed) = each((4, 186), (4, 291), (4, 180), (-4, 17), (-4, 617), (4, 3499), (-4, 3938))
-  var playground = Playground(swing: after_wild_throw((left, 0), u64(seed)))
+  var playground = Playground(swing: after_wild_throw(wrapped((left, 0)), u64(seed)))
   expect (wraps(playground.swing).0 - wraps(playground.swing).1).abs() == 5
+  expect_full_length(edit playground)
+}
+
+// A wild throw leaves the counts at +5 and 0, and the seat is then carried back twice.
+fn five_apart() -> Swing {
+  var swing = after_wild_throw(wrapped((4, 0)), 186)
+  run(edit swing, 3.0)
+  for _ in 0..2 { wrap_once(edit swing, -1.0, 0.0) }
+  expect wraps(swing) == (3, -2)
+  swing
+}
+
+test "chains that are five wraps apart and twisted can be unwound" {
+  var swing = five_apart()
+  hold(edit swing, :winding(-2.0 * tau), 3.0)
+  var playground = Playground(swing: swing)
+  expect_full_length(edit playground)
+}
+
+test "chains that a wild throw has left six wraps apart can be unwound" {
+  set_time_limit(120s)
+  (seed, counts) = each((243, (3, -3)), (291, (4, -2)))
+  var playground = Playground(swing: after_wild_throw(five_apart(), u64(seed)))
+  expect wraps(playground.swing) == counts
   expect_full_length(edit playground)
 }
 
 test "a seat that a wild throw has left resting on the bar is lifted off, and then thrown" {
   set_time_limit(120s)
   (counts, seed) = each(((4, 3), 104), ((3, 4), 608), ((3, 5), 850), ((4, 2), 297))
-  var swing = after_wild_throw(counts, u64(seed))
+  var swing = after_wild_throw(wrapped(counts), u64(seed))
   run(edit swing, 8.0)
   expect not is_below_bar(swing) and swing.seat.velocity.length() < 0.2
   for stunt in throws { expect_kept_promise(swing, stunt) }
