@@ -1,6 +1,7 @@
 import random
 import extra/space { Quat }
 import ../rules/chains { Side }
+import ../rules/winding { place_at }
 import ./hand { hold }
 import ./playground {
   Playground, after_rough_play, expect_full_length, play, step_lawfully, within,
@@ -331,6 +332,48 @@ test "chains that a wild throw has left six wraps apart can be unwound" {
   (seed, counts) = each((243, (3, -3)), (291, (4, -2)))
   var playground = Playground(swing: after_wild_throw(five_apart(), u64(seed)))
   expect wraps(playground.swing) == counts
+  expect_full_length(edit playground)
+}
+
+// A swing that's given these counts outright, so that no way of getting to them is left out.
+fn hung_with(left: Int, right: Int) -> Swing {
+  var swing = Swing { seat: Seat { position: vec3(-0.2, 2.2, 0.0) } }
+  for (side, count) in [(Side.left, left), (Side.right, right)] {
+    for quarter in 0..=4 * count.abs() {
+      swing.chains.follow(side, place_at(90 * quarter * count.clamp(-1, 1)), false)
+    }
+
+    swing.chains.follow(side, frame.place_of(swing.seat.hook(side)), false)
+  }
+
+  swing.chains.twist.follow(swing.rigging().twist_place())
+  run(edit swing, 1.0)
+  expect wraps(swing) == (left, right)
+  swing
+}
+
+test "Unwind frees any counts that are up to seven apart, whether or not they're twisted" {
+  set_time_limit(120s)
+  (left, right) = (each(-4..=4), each(-4..=4))
+  if (left - right).abs() > 7 { return }
+  var swing = hung_with(left, right)
+  hold(edit swing, :winding(each(-60.0, 0.0, 13.0)), 2.5)
+  var playground = Playground(swing: swing)
+  expect_full_length(edit playground)
+}
+
+type Wraps = Int where -3 <= it <= 3
+
+test "Unwind frees any counts, after any twist and any throw" (
+  left: Wraps,
+  right: Wraps,
+  twist: i8,
+  seed: u64,
+) {
+  set_time_limit(120s)
+  var swing = hung_with(left, right)
+  hold(edit swing, :winding(F64(twist) / 3.0), 2.0)
+  var playground = Playground(swing: after_wild_throw(swing, seed))
   expect_full_length(edit playground)
 }
 
