@@ -161,18 +161,20 @@ fn Throw.rise(self, swing: Swing) -> F64 {
   3.0 * reach + (if left.abs() == right.abs() { 0.0 } else { 0.75 })
 }
 
-// A twisted seat that's tight against the bar is worked loose, by untwisting and carrying in turn.
 fn Performance.unwind(self, swing: Swing) -> Hand? {
   if @seconds > patience_seconds { return none }
-  is_wedged = swing.chains.twist.turns != 0 and swing.reach() < 0.45
 
-  // So is one whose right hook keeps catching the end of the bar.
+  // A twist keeps the right chain from the end of the bar, so it comes out first. One that's wedged
+  // against the bar needs a wrap off instead, so the two take turns.
+  is_twisted = swing.chains.twist.turns != 0 and @seconds.floor_mod(10.0) < 5.0
+
+  // A right hook that keeps catching the end of the bar is worked loose by straightening the seat.
   is_catching = swing.chains.left.turns.abs() >= 4 and @seconds > 3.0
-  is_untwisting = (is_wedged or is_catching) and @seconds.floor_mod(2.0) > 1.0
-  if is_untwisting { :winding(0.0) } else { carry_back(swing) }
+  is_straightening = is_catching and @seconds.floor_mod(2.0) > 1.0
+  if is_twisted or is_straightening { :winding(0.0) } else { carry_back(swing) }
 }
 
-// Carries the seat back the way that it came, and then takes out the twist. The right chain is
+// Carries the seat back the way that it came, and then straightens it. The right chain is
 // freed first, since it can then pass round the end of the bar while the left one is unwound.
 fn carry_back(swing: Swing) -> Hand? {
   (left, right) = (swing.chains.left, swing.chains.right)
