@@ -18,6 +18,8 @@ pub type Hand =
   | carrying(goal: Vector)
   // Holds the seat by one end, so that it goes crooked.
   | dragging(goal: Vector, end: Side)
+  // Holds the right end up, and takes its hook toward a goal.
+  | threading(goal: Vector)
   // Steadies the seat under the bar, and twists it toward this angle.
   | winding(angle: F64)
 
@@ -31,6 +33,8 @@ pub fn Hand.act(self, edit swing: Swing) {
       lead = across(frame.from_axis(goal), upward) * (frame.sign_of(end) * 1.5)
       carry(edit swing, goal, (rightward + lead).normalize_or_zero())
     }
+    :threading(goal) =>
+      carry(edit swing, goal + swing.seat.position - swing.seat.hook(:right), upward)
     :winding(angle) => wind(edit swing, angle)
   }
 }

@@ -1,5 +1,5 @@
 // The moves behind the page's buttons. Each is done with the same hand that the pointer has, so a
-// stunt can't do anything that a player couldn't.
+// stunt is held to the same chains and bar as a player.
 import math { tau }
 import vectors { vec3 }
 import ../rules/chains { chain_length, length_per_wrap }
@@ -178,11 +178,29 @@ fn Performance.unwind(self, swing: Swing) -> Hand? {
 // freed first, since it can then pass round the end of the bar while the left one is unwound.
 fn carry_back(swing: Swing) -> Hand? {
   (left, right) = (swing.chains.left, swing.chains.right)
+  apart = radians(left.angle() - right.angle())
+  if right.turns != 0 and apart.abs() > 5.25 * tau { return even_out(swing, apart.sign()) }
   wound = radians(if right.turns != 0 { right.angle() } else { left.angle() })
   if wound.abs() < 0.5 {
     return if is_wound_to(swing, 0.0) and is_at_rest(swing) { none } else { :winding(0.0) }
   }
 
+  lead_round(swing, wound)
+}
+
+// Chains that are six wraps apart can't be freed that way, since the left one would need a sixth.
+// So they're given about the same length, and the right hook alone is taken round beyond the bar's
+// end.
+fn even_out(swing: Swing, direction: F64) -> Hand {
+  wound = radians(swing.chains.left.angle()) - direction * 3.0 * tau
+  if wound.abs() >= 0.5 { return lead_round(swing, wound) }
+  if swing.seat.hook(:right).x < 0.42 { return :threading(frame.around_bar(0.5, 0.0, 0.15)) }
+  :threading(frame.around_bar(0.5, radians(swing.chains.right.place.bearing()) + direction, 0.08))
+}
+
+// Leads the seat on round the bar, to take off this angle.
+fn lead_round(swing: Swing, wound: F64) -> Hand {
+  (left, right) = (swing.chains.left, swing.chains.right)
   bearing = radians(frame.place_of(swing.seat.position).bearing()) - wound.clamp(-0.6, 0.6)
   if left.turns == right.turns or wound.abs() < 2.0 {
     return :carrying(frame.around_bar(0.0, bearing, (swing.reach() * 0.85).clamp(0.35, 1.2)))

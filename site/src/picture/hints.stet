@@ -38,6 +38,7 @@ pub fn draw_hand(brush: Brush, seat: Seat, hand: Hand) {
   match hand {
     :carrying(_) => draw_grasp(brush, seat.position)
     :dragging(_, end) => draw_grasp(brush, end_of(seat, frame.sign_of(end)))
+    :threading(_) => draw_grasp(brush, end_of(seat, 1.0))
     :winding(_) => for end in [-1.0, 1.0] { draw_grasp(brush, end_of(seat, end)) }
   }
 }
