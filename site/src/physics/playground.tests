@@ -36,6 +36,11 @@ expect wraps(after([:hurl, :hurl, :hurl_back])) == (1, 1)
 expect after([:wind_up], pause: 0.0).chains.twist.turns == 6
 expect after([:wind_up, :wind_up], pause: 0.0).chains.twist.turns == 10
 
+// The braid goes up from the middle of the bolts, and holds the right chain in from the free end.
+test "a crooked hurl takes both chains over when they're twisted together" {
+  expect wraps(after([:wind_up, :hurl_crooked], pause: 2.0)) == (1, 1)
+}
+
 test "each hurl makes one wrap, and the seat hangs shorter each time" {
   var playground = Playground(), height = 0.6
   for count in 1..=4 {
