@@ -18,7 +18,8 @@ pub fn expect_lawful_step(before: Swing, after: Swing) {
   for side in Side.all {
     (from, to) = (hook_of(before, side), hook_of(after, side))
     (was, now) = (before.chains.winding(side).turns, after.chains.winding(side).turns)
-    expect now - was == if was == 0 and misses_bar(side, to) { 0 } else { passes_over(from, to) }
+    misses = was == 0 and to.x > bar_end and leans_clear(side, heading_of(before, to))
+    expect now - was == if misses { 0 } else { passes_over(from, to) }
     expect (to - vec3(min(to.x, bar_end), bar_height, 0.0)).length() > bar_radius
 
     // The account rounds each length down to a micrometer.
@@ -53,11 +54,25 @@ fn passes_over(from: Vector, to: Vector) -> Int {
   if height <= 0.0 { 0 } else if from_ahead > 0.0 { 1 } else { -1 }
 }
 
-// The bar catches any chain that's still alongside it 35 cm out, or at its hook if that's nearer.
-fn misses_bar(side: Side, hook: Vector) -> Bool {
-  distance = (hook.y - bar_height).hypot(hook.z)
-  slope = (hook.x - bolt_x(side)) / distance
-  hook.x > bar_end and slope * 0.35 > bar_end - bolt_x(side)
+// The bar catches any chain that's still alongside it 35 cm out, or where it's heading if that's nearer.
+fn leans_clear(side: Side, heading: Vector) -> Bool {
+  slope = (heading.x - bolt_x(side)) / from_bar(heading)
+  heading.x > bar_end and slope * 0.35 > bar_end - bolt_x(side)
+}
+
+fn from_bar(point: Vector) -> F64 { (point.y - bar_height).hypot(point.z) }
+
+// A chain heads for its hook, unless it has crossed the other. Then it heads for where they meet,
+// and on up their braid, whose strands lie 2.1 cm from its middle.
+fn heading_of(swing: Swing, hook: Vector) -> Vector {
+  if swing.chains.twist.turns == 0 { return hook }
+  braid = Braid(swing)
+  down = braid.drop.normalize_or_zero()
+  (inward, outward) = (braid.tops.cross(down).length(), braid.hooks.cross(down).length())
+  round = 2.0 * 0.021 * (twist_of(swing, braid).abs() - pi)
+  bottom = (hook_of(swing, :left) + hook_of(swing, :right)) / 2.0
+  share = (0.35 / from_bar(bottom)).clamp(inward / (inward + round + outward), 1.0)
+  bottom - braid.drop * (1.0 - share)
 }
 
 // How far round the bar a chain lies on it, in radians, but to a thousandth of a degree. That

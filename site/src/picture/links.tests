@@ -1,4 +1,6 @@
-import ../physics/swing { Swing, launched }
+import ../physics/hand { hold }
+import ../physics/swing { Swing, launched, step_seconds }
+import ../rules/winding { crossing }
 
 // The angle that a chain's links go through round the bar, in turns.
 fn turns_round_bar(points: [Vector]) -> F64 {
@@ -45,4 +47,37 @@ test "twisted chains are drawn going round each other as often as the seat has t
 
   expect (total / tau).is_near(5.0 * direction, 0.1)
   expect length_of(left).is_near(1.8, 0.1)
+}
+
+// How far beyond the bar's free end a chain is drawn, 35 cm out from the bar and without its sag.
+fn clearance(swing: Swing, side: Side) -> F64 {
+  taut = hanging_part(Playground(swing: swing), side)
+  hook = taut[samples]
+  (taut.first_where(point => frame.from_axis(point).length() >= 0.35) else hook).x - frame.bar_end
+}
+
+// The margin is for the thickness of the braid, and for one step's move.
+test "a chain goes round uncounted only if it's drawn clear of the bar's end" (
+  twist: i8,
+  lean: u8,
+  radius: u8,
+  is_forward: Bool,
+) {
+  set_time_limit(120s)
+  var swing = Swing {}
+  hold(edit swing, :winding(F64(twist) / 3.0), 3.0)
+  var playground = Playground(swing: swing)
+  for step in 0..960 {
+    angle = F64(if is_forward { step } else { -step }) * tau / 960.0
+    goal = frame.around_bar(0.2 + F64(lean) / 250.0, angle, 0.4 + F64(radius) / 300.0)
+    before = copy playground.swing
+    playground.hold(:carrying(goal))
+    playground.advance(step_seconds)
+    for side in Side.all {
+      (was, now) = (before.chains.winding(side), playground.swing.chains.winding(side))
+      if crossing(was.place, now.place) != 0 and now.turns == was.turns {
+        expect clearance(before, side) > -0.04
+      }
+    }
+  }
 }
