@@ -37,7 +37,11 @@ pub fn sign_of(side: Side) -> F64 {
   if side == :left { -1.0 } else { 1.0 }
 }
 
-pub fn radians(angle: Int) -> F64 { F64(angle) * tau / F64(winding.full_turn) }
+pub fn radians(angle: Int) -> F64 {
+  claim if -1.0 < result < 1.0 { angle.abs() < winding.quarter_turn }
+
+  F64(angle) * tau / F64(winding.full_turn)
+}
 
 pub fn place_of(point: Vector) -> Place { Place.of(-point.z, point.y - bar_height) }
 

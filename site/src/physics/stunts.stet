@@ -177,6 +177,8 @@ fn Performance.unwind(self, swing: Swing) -> Hand? {
 // Carries the seat back the way that it came, and then straightens it. The right chain is
 // freed first, since it can then pass round the end of the bar while the left one is unwound.
 fn carry_back(swing: Swing) -> Hand? {
+  claim if result is none { swing.chains.is_unwound() }
+
   (left, right) = (swing.chains.left, swing.chains.right)
   apart = radians(left.angle() - right.angle())
   if right.turns != 0 and apart.abs() > 5.25 * tau { return even_out(swing, apart.sign()) }
