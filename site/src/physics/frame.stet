@@ -63,17 +63,20 @@ pub fn is_outside_bar(point: Vector) -> Bool {
   (point - nearest_on_bar(point)).length() > bar_radius
 }
 
-pub fn leans_past_end(side: Side, hook: Vector) -> Bool {
-  // No chain gets round the end while its hook is still alongside the bar.
-  claim if is_in_park(hook) and hook.x < 0.329_999 { not result }
+// Whether a chain that runs straight from its bolt to this point is clear of the bar's free end.
+pub fn leans_past_end(side: Side, point: Vector) -> Bool {
+  claim if is_alongside_bar(point) { not result }
 
-  bolt = coil_point(side, 0.0)
-  share = catching_radius / max(from_axis(hook).length(), catching_radius)
-  bolt.mix(hook, share).x > bar_end
+  coil_point(side, 0.0).mix(point, catching_share(point)).x > bar_end
 }
 
-spec fn is_in_park(point: Vector) -> Bool {
-  point.x.abs() <= 100.0 and point.y.abs() <= 100.0 and point.z.abs() <= 100.0
+// The share of the way from the bar to a point at which the catching radius is reached.
+pub fn catching_share(point: Vector) -> F64 {
+  catching_radius / max(from_axis(point).length(), catching_radius)
+}
+
+pub spec fn is_alongside_bar(point: Vector) -> Bool {
+  -100.0 <= point.x < 0.329_999 and point.y.abs() <= 100.0 and point.z.abs() <= 100.0
 }
 
 // The part of a vector that's at right angles to a unit direction.

@@ -54,7 +54,8 @@ fn passes_over(from: Vector, to: Vector) -> Int {
   if height <= 0.0 { 0 } else if from_ahead > 0.0 { 1 } else { -1 }
 }
 
-// The bar catches any chain that's still alongside it 35 cm out, or where it's heading if that's nearer.
+// The bar catches any chain that's still alongside it 35 cm out, or where it's heading if that's
+// nearer.
 fn leans_clear(side: Side, heading: Vector) -> Bool {
   slope = (heading.x - bolt_x(side)) / from_bar(heading)
   heading.x > bar_end and slope * 0.35 > bar_end - bolt_x(side)

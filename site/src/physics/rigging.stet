@@ -9,6 +9,9 @@ import ../rules/winding { Place }
 const shortest_lever = 0.005
 const shortest_spine = 0.16
 
+// At this distance from the spine, a turn of braid is about as long as the account says.
+pub const braid_radius = 0.021
+
 // Halving a step's move this often leaves a few micrometers at most.
 const most_halvings = 16
 
@@ -67,6 +70,13 @@ fn spread(left_to_right: Vector, spine: Vector) -> Spread {
     width: seen.length() / 2.0,
     lean: left_to_right.dot(spine) / 2.0,
   }
+}
+
+// The shares of the spine's length at which crossed chains meet, and part again. A taut chain has
+// one slope all the way, so each part's height goes by how far it runs sideways.
+pub fn Rigging.braid_shares(self, twist: F64) -> (F64, F64) {
+  sideways = max(@upper.width + braid_radius * max(twist.abs() - pi, 0.0) + @lower.width, 0.001)
+  (@upper.width / sideways, 1.0 - @lower.width / sideways)
 }
 
 // The seat's turn about the spine, on a dial whose top is where the chains cross.

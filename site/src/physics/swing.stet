@@ -99,8 +99,7 @@ pub spec fn is_unmoved(before: Swing, after: Swing) -> Bool {
 }
 
 spec fn has_followed(before: Swing, after: Swing) -> Bool {
-  has_followed_twist(before, after)
-    and every side: Side { has_followed_hook(before.chains, after, side) }
+  has_followed_twist(before, after) and every side: Side { has_followed_hook(before, after, side) }
 }
 
 spec fn has_followed_twist(before: Swing, after: Swing) -> Bool {
@@ -110,9 +109,10 @@ spec fn has_followed_twist(before: Swing, after: Swing) -> Bool {
     and to.turns == from.turns + winding.crossings(from.place, route)
 }
 
-spec fn has_followed_hook(before: Chains, after: Swing, side: Side) -> Bool {
-  (from, to, hook) = (before.winding(side), after.chains.winding(side), after.seat.hook(side))
-  misses = from.turns == 0 and frame.leans_past_end(side, hook)
+spec fn has_followed_hook(before: Swing, after: Swing, side: Side) -> Bool {
+  (from, to) = (before.chains.winding(side), after.chains.winding(side))
+  hook = after.seat.hook(side)
+  misses = from.turns == 0 and before.leans_past_end(side, hook)
   to.place == frame.place_of(hook)
     and to.turns == from.turns + (if misses { 0 } else { winding.crossing(from.place, to.place) })
 }
@@ -196,7 +196,7 @@ fn Swing.moved_to(self, take seat: Seat) -> Swing? {
 
   for _ in 0..reeling_tries {
     var next = Swing { seat, chains: @chains }
-    next.count_turns(@ends())
+    next.count_turns(self)
     if next.is_within_reach() {
       return if next.is_clear_of_bar() { next } else { none }
     }
@@ -208,13 +208,26 @@ fn Swing.moved_to(self, take seat: Seat) -> Swing? {
   none
 }
 
-fn Swing.count_turns(edit self, from: Ends) {
+// Whether a chain is clear of the bar's free end as its hook moves here. One that has crossed the
+// other doesn't head for its hook, but goes in to the braid and follows that.
+fn Swing.leans_past_end(self, side: Side, hook: Vector) -> Bool {
+  // No chain gets round the end while its hook is still alongside the bar.
+  claim if frame.is_alongside_bar(hook) { not result }
+
+  if @chains.twist.turns == 0 { return frame.leans_past_end(side, hook) }
+  ends = @ends()
+  (meeting, _) = ends.rigging().braid_shares(frame.radians(@chains.twist.angle()))
+  in_braid = ends.top + ends.drop * max(meeting, frame.catching_share(ends.top + ends.drop))
+  hook.x > frame.bar_end and frame.leans_past_end(side, in_braid)
+}
+
+fn Swing.count_turns(edit self, from: Swing) {
   for side in Side.all {
     hook = @seat.hook(side)
-    @chains.follow(side, frame.place_of(hook), frame.leans_past_end(side, hook))
+    @chains.follow(side, frame.place_of(hook), from.leans_past_end(side, hook))
   }
 
-  @chains.twist.follow_route(twist_route(from, @ends()))
+  @chains.twist.follow_route(twist_route(from.ends(), @ends()))
 }
 
 // The spin at which the seat would keep the same face toward the bar.

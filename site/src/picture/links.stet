@@ -2,13 +2,11 @@
 import math { pi, tau }
 import ../physics/frame { Vector, radians }
 import ../physics/playground { Playground }
-import ../physics/rigging { Rigging, coil_angle, top_of }
+import ../physics/rigging { Rigging, braid_radius, coil_angle, top_of }
 import ../rules/chains { Side }
 
 pub const link_count = 32
 
-// At this distance from the spine, a turn of braid is about as long as the account says.
-const braid_radius = 0.021
 const samples = 120
 
 // The points at which one link meets the next, from the bolt to the hook.
@@ -52,16 +50,13 @@ fn hanging_part(playground: Playground, side: Side) -> List<Vector> {
 data Braid { rigging: Rigging, first_angle: F64, angle: F64, start: F64, end: F64 }
 
 fn Braid.new(rigging: Rigging, twist: F64, side: Side) -> Braid {
-  angle = twist.sign() * max(twist.abs() - pi, 0.0)
-
-  // A taut chain has one slope all the way, so each part's height goes by how far it runs sideways.
-  sideways = max(rigging.upper.width + braid_radius * angle.abs() + rigging.lower.width, 0.001)
+  (start, end) = rigging.braid_shares(twist)
   Braid {
     rigging,
     first_angle: twist.sign() * pi / 2.0 + (if side == :left { pi } else { 0.0 }),
-    angle,
-    start: rigging.upper.width / sideways,
-    end: 1.0 - rigging.lower.width / sideways,
+    angle: twist.sign() * max(twist.abs() - pi, 0.0),
+    start,
+    end,
   }
 }
 
