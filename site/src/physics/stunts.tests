@@ -336,7 +336,7 @@ test "chains that a wild throw has left six wraps apart can be unwound" {
 }
 
 // A swing that's given these counts outright, so that no way of getting to them is left out.
-fn hung_with(left: Int, right: Int) -> Swing {
+pub fn hung_with(left: Int, right: Int) -> Swing {
   var swing = Swing { seat: Seat { position: vec3(-0.2, 2.2, 0.0) } }
   for (side, count) in [(Side.left, left), (Side.right, right)] {
     for quarter in 0..=4 * count.abs() {

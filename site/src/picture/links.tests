@@ -1,4 +1,5 @@
 import ../physics/hand { hold }
+import ../physics/stunts { hung_with }
 import ../physics/swing { Swing, launched, step_seconds }
 import ../rules/winding { crossing }
 
@@ -21,6 +22,21 @@ test "the chain that's drawn goes round the bar as often as the count says" {
     expect playground.swing.chains.winding(side).turns == wraps
     expect turns_round_bar(joints(playground, side)).is_near(F64(wraps), 0.05)
   }
+}
+
+// The playground eight seconds after a flick, with these speeds forward and to the right.
+fn after_flick(left: Int, right: Int, speed: F64, drift: F64) -> Playground {
+  var playground = Playground(swing: hung_with(left, right))
+  playground.advance(1.0)
+  playground.let_go(frame.forward * speed + frame.rightward * drift)
+  playground.advance(8.0)
+  playground
+}
+
+test "a slack chain isn't left hanging over the bar, with one turn more or less than its count" {
+  playground = after_flick(4, 1, 12.0, 0.0)
+  expect playground.swing.chains.right.turns == 1
+  expect turns_round_bar(path(playground, :right)).is_near(1.0, 0.3)
 }
 
 test "a chain is drawn at its own length while it's thrown, slack and wrapped" {
