@@ -39,6 +39,17 @@ test "a slack chain isn't left hanging over the bar, with one turn more or less 
   expect turns_round_bar(path(playground, :right)).is_near(1.0, 0.3)
 }
 
+test "after a flick at any counts, each untwisted chain is drawn with the turns that it has" {
+  set_time_limit(120s)
+  (speed, drift) = each((8.0, 3.0), (-12.0, 0.0), (16.0, -3.0))
+  playground = after_flick(each(-4..=4), each(-4..=4), speed, drift)
+  chains = playground.swing.chains
+  for side in Side.all {
+    turns = radians(chains.winding(side).angle()) / tau
+    expect chains.twist.turns != 0 or turns_round_bar(path(playground, side)).is_near(turns, 0.01)
+  }
+}
+
 test "a chain is drawn at its own length while it's thrown, slack and wrapped" {
   var playground = Playground(swing: launched(each(8.2, 10.0, 14.0)))
   for _ in 0..200 {
