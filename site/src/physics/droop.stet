@@ -1,6 +1,7 @@
 // How a slack chain droops and whips about. A chain is light beside the seat, so this follows the
 // swing and never pushes back on it.
 import ../rules/chains { Side }
+import ../rules/winding { crossing }
 import ./frame { Vector, limited }
 import ./rigging { top_of }
 import ./swing { Swing, gravity, step_seconds }
@@ -36,13 +37,29 @@ pub fn Droop.step(edit self, swing: Swing) {
   for edit bead in @beads { bead.fall() }
   @pull_together(length / F64(segments))
 
+  // A loop that's caught over the bar would show a turn that the chain hasn't got, so it drops through.
+  is_caught = @is_looped_round_bar(top, hook)
+
   // No bead can be further from the straight line than a chain of this length could bow.
   room = length * length - distance * distance
   for i, edit bead in @beads {
     straight = top.mix(hook, share(i))
     bow = (room * share(i) * (1.0 - share(i))).sqrt()
-    bead.at = straight + limited(outside_solids(bead.at) - straight, bow)
+    free = if is_caught { bead.at } else { outside_solids(bead.at) }
+    bead.at = straight + limited(free - straight, bow)
   }
+}
+
+// Whether the beads, and the straight line back from the hook to the top, go round the bar.
+fn Droop.is_looped_round_bar(self, top: Vector, hook: Vector) -> Bool {
+  var from = frame.place_of(top), passes = crossing(frame.place_of(hook), from)
+  for i in 1..=segments {
+    to = frame.place_of(if i == segments { hook } else { @beads[i].at })
+    passes += crossing(from, to)
+    from = to
+  }
+
+  passes != 0
 }
 
 fn Bead.fall(edit self) {
