@@ -36,3 +36,9 @@ test "each clockwise circle round the seat winds it by one turn" {
 
   expect grab.angle.is_near(3.0 * tau, 1e-9)
 }
+
+test "a flick with Shift throws the seat along the bar" {
+  grab = dragged(:throw, vec2(20.0, 0.0), is_sideways: true)
+  velocity = grab.throw_velocity(Swing {}, Camera {}.lens(), vec2(400.0, 0.0)) else frame.zero
+  expect velocity.x > 2.0 and velocity.z.abs() < 1e-6
+}
