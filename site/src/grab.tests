@@ -1,4 +1,5 @@
 import math { tau }
+import vectors { vec3 }
 import ./picture/camera { Camera }
 
 fn seat_pixel() -> Pixel { Camera {}.lens().project(Swing {}.seat.position) }
@@ -41,4 +42,23 @@ test "a flick with Shift throws the seat along the bar" {
   grab = dragged(:throw, vec2(20.0, 0.0), is_sideways: true)
   velocity = grab.throw_velocity(Swing {}, Camera {}.lens(), vec2(400.0, 0.0)) else frame.zero
   expect velocity.x > 2.0 and velocity.z.abs() < 1e-6
+}
+
+test "a flick sends the seat on as the hand was taking it, in any grip, place and view" (
+  place: (i8, u8, i8),
+  flick: (i8, i8),
+  turn: i8,
+) {
+  (grip, is_sideways) = (each(Grip.throw, Grip.shove), each(false, true))
+  var camera = Camera {}, swing = Swing {}
+  camera.orbit(F64(turn) * 2.0)
+  swing.seat.position = vec3(F64(place.0) / 64.0, F64(place.1) / 60.0, F64(place.2) / 64.0)
+  (lens, speed) = (camera.lens(), vec2(F64(flick.0), F64(flick.1)) / 4.0)
+  pointer = lens.project(swing.seat.position)
+  var grab = Grab(grip, swing, lens, pointer)
+  grab.move(swing, lens, pointer, is_sideways: is_sideways)
+  before = copy grab.goal
+  grab.move(swing, lens, pointer + speed * 0.001, is_sideways: is_sideways)
+  velocity = grab.throw_velocity(swing, lens, speed) else frame.zero
+  expect (velocity - (grab.goal - before) / 0.001).length() < 1e-6
 }
