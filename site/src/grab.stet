@@ -60,26 +60,22 @@ pub fn Grab.hand(self) -> Hand {
   }
 }
 
-// With `is_sideways` the seat slides along the bar, whichever way it's gripped.
+// With `is_sideways` the seat slides along the bar, unless it's being twisted.
 pub fn Grab.move(edit self, swing: Swing, lens: Lens, pointer: Pixel, is_sideways: Bool = false) {
+  @is_sideways = is_sideways
   if @grip == :twist {
     @stir(swing, @pointer - lens.project(swing.seat.position), pointer - @pointer)
   } else {
-    @goal = lens.unproject(
-      pointer + @shift,
-      @goal,
-      if is_sideways { frame.forward } else { @plane(lens) },
-    )
+    @goal = lens.unproject(pointer + @shift, @goal, @plane(lens))
   }
 
   @pointer = pointer
-  @is_sideways = is_sideways
 }
 
 // A throw stays in the plane that a swing is meant to move in. A shove stays flat to the screen,
 // which cuts across that.
 fn Grab.plane(self, lens: Lens) -> Vector {
-  if @grip == :throw { frame.rightward } else { lens.back }
+  if @is_sideways { frame.forward } else if @grip == :throw { frame.rightward } else { lens.back }
 }
 
 fn Grab.stir(edit self, swing: Swing, from: Pixel, step: Pixel) {
@@ -92,8 +88,11 @@ fn Grab.stir(edit self, swing: Swing, from: Pixel, step: Pixel) {
 pub fn Grab.throw_velocity(self, swing: Swing, lens: Lens, speed: Pixel) -> Vector? {
   if @grip == :twist { return none }
   moment = 0.001
-  position = swing.seat.position
-  next = lens.unproject(lens.project(position) + speed * moment, position, @plane(lens))
-  velocity = (next - position) / moment
+  (position, plane) = (swing.seat.position, @plane(lens))
+
+  // Where the plane is seen edge on, the seat's own pixel doesn't lead back to it.
+  pixel = lens.project(position)
+  now = lens.unproject(pixel, position, plane)
+  velocity = (lens.unproject(pixel + speed * moment, position, plane) - now) / moment
   frame.limited(velocity, easy_speed + (velocity.length() - easy_speed).abs() * hard_share)
 }
