@@ -16,14 +16,14 @@ pub fn open_playground() -> BrowserTab {
 
 // Where a point of the playground is on the stage. How far the camera has moved in is read from
 // the size of the park.
-pub fn pixel_of(tab: BrowserTab, x: F64, y: F64, z: F64) -> Pixel {
+pub fn pixel_of(tab: BrowserTab, x: F64, y: F64, z: F64, zoom: F64 = 1.0) -> Pixel {
   stage = tab.bounding_box(css(".stage"))
   closeness = tab.bounding_box(css(".park")).width / stage.width
-  Camera { width: stage.width, height: stage.height, closeness }.lens().project(vec3(x, y, z))
+  Camera { width: stage.width, height: stage.height, zoom, closeness }.lens().project(vec3(x, y, z))
 }
 
-pub fn shows_seat_at(tab: BrowserTab, x: F64, y: F64, z: F64) -> Bool {
-  pixel = pixel_of(tab, x, y, z)
+pub fn shows_seat_at(tab: BrowserTab, x: F64, y: F64, z: F64, zoom: F64 = 1.0) -> Bool {
+  pixel = pixel_of(tab, x, y, z, zoom: zoom)
   color = tab.color_at(css(".swing"), pixel.x, pixel.y)
   color.a == 255 and color.r > 140 and color.g < 110 and color.b < 110
 }
@@ -120,6 +120,28 @@ test "dragging the background turns the view, and leaves the seat alone" {
   wait(200ms)
   expect before.r < 100 and tab.color_at(css(".park"), roof.x, roof.y).r > 150
   expect shows_seat_at(tab, 0.0, resting_height, 0.0)
+}
+
+test "the arrow keys turn the view and turn it back, even while a button has the focus" {
+  tab = open_playground()
+  tab.set_reduced_motion(true)
+  if each(false, true) { tab.focus("Push") }
+  wait(200ms)
+  roof = pixel_of(tab, -2.75, 3.2, 0.0)
+  for (key, shows_roof) in [("left", false), ("right", true)] {
+    tab.press(key)
+    wait(200ms)
+    expect (tab.color_at(css(".park"), roof.x, roof.y).r < 100) == shows_roof
+  }
+}
+
+test "the plus and minus keys zoom in and out" {
+  (key, zoom) = each(("+", 1.25), ("-", 0.75))
+  tab = open_playground()
+  for _ in 0..3 { tab.press(key) }
+  wait(200ms)
+  expect shows_seat_at(tab, 0.0, resting_height, 0.0, zoom: zoom)
+  expect not shows_seat_at(tab, 0.0, resting_height, 0.0)
 }
 
 test "the camera backs off for a throw, unless motion is to be reduced" {
