@@ -1,15 +1,24 @@
-// The buttons under the playground, and the keys that do the same.
+// The buttons under the playground, and the keys that do the same or move the camera.
 import icons { Icon }
+import extra/gestures { Motion }
 import widgets/shortcuts
 import ./game
 import ./grab { Grip }
 import ./physics/stunts { Stunt }
+import ./screen
 import ./sound
 
-type Order = grip(Grip) | stunt(Stunt)
+type Order = grip(Grip) | stunt(Stunt) | look(Motion)
 
 live commands = Grip.all.map(grip => command(:grip(grip), grip.label, "{Int(grip) + 1}"))
   + Stunt.all.map(stunt => command(:stunt(stunt), stunt.label, stunt.shortcut))
+  + [
+    command(:look(turning_by(120.0)), "Look from the left", "left"),
+    command(:look(turning_by(-120.0)), "Look from the right", "right"),
+    command(:look(zooming_by(1.125)), "Zoom in", "plus"),
+    command(:look(zooming_by(1.125)), "Zoom in", "shift+plus"),
+    command(:look(zooming_by(1.0 / 1.125)), "Zoom out", "-"),
+  ]
 
 var listener = shortcuts.Listener()
 
@@ -21,12 +30,17 @@ fn command(id: Order, label: Str, keys: Str) -> shortcuts.Command<Order> {
   }
 }
 
+fn turning_by(pixels: F64) -> Motion { Motion { x: 0.0, y: 0.0, dx: pixels } }
+
+fn zooming_by(factor: F64) -> Motion { Motion { x: 0.0, y: 0.0, scale: factor } }
+
 // A key that's held down would start its stunt over and over, and never finish it.
 pub fn press_key(event: KeyEvent) {
   if event.repeat { return }
   match @listener.press(event, @commands) {
     some(:grip(grip)) => game.choose_grip(grip)
     some(:stunt(stunt)) => game.perform(stunt)
+    some(:look(motion)) => screen.look_around(motion)
     none => return
   }
 }

@@ -95,7 +95,7 @@ pub view Stage() {
       on.mount={await animate(element)}
     ></canvas>
     <p class="tips">
-      "Hold Shift to slide the seat along the bar. Drag the park to look round, and scroll to zoom."
+      "Hold Shift to slide the seat along the bar. Look round by dragging or with ← →, and zoom by scrolling or with + −."
     </p>
   </div>
 }
