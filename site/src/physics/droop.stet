@@ -37,7 +37,8 @@ pub fn Droop.step(edit self, swing: Swing) {
   for edit bead in @beads { bead.fall() }
   @pull_together(length / F64(segments))
 
-  // A loop that's caught over the bar would show a turn that the chain hasn't got, so it drops through.
+  // A loop that's caught over the bar would show a turn that the chain hasn't got, so it drops
+  // through.
   is_caught = @is_looped_round_bar(top, hook)
 
   // No bead can be further from the straight line than a chain of this length could bow.
