@@ -6,8 +6,9 @@ import ./sign { Sign }
 import ./sound
 import ./stage { Stage }
 
-// Hanging a new swing clears the counts, so no handler but Start over's may do it.
+// Hanging a new swing clears the counts, so only the page's opening and Start over may do it.
 claim never uses Playground.new except [game.first_playground, game.start_over]
+claim never uses game.start_over except [sign.Sign]
 
 view Page() {
   <main

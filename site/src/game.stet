@@ -1,12 +1,12 @@
 // The page's state, and what can be done to it.
 import ./grab { Grab, Grip }
 import ./monitor { Monitor }
-import ./noises
+import ./noises { Noise }
 import ./physics/playground { Playground }
 import ./physics/stunts { Stunt }
+import ./physics/swing { is_unmoved }
 import ./picture/camera { Lens, Pixel }
 import ./picture/trail { Trail }
-import ./sound
 
 pub var playground = first_playground()
 pub var monitor = Monitor()
@@ -20,13 +20,24 @@ pub var grab: Grab? = none
 // The swing that the page opens with.
 fn first_playground() -> Playground { Playground() }
 
-pub fn advance(seconds: F64) {
+// Returns the noises that were made in that time.
+pub fn advance(seconds: F64) -> List<Noise> {
+  // Time moves the latest swing on, and nothing else here moves it or puts back an earlier one.
+  claim identical(@playground, advanced(old @playground, seconds))
+
   (before, broken_before) = (@playground.swing, @monitor.broken.size)
   impacts = @playground.advance(seconds)
   @monitor.watch(@playground.swing, impacts, @playground.hand is not none)
   @trail.follow(@playground.swing.seat, seconds)
-  for noise in noises.between(before, @playground.swing, impacts) { sound.play(noise) }
-  if @monitor.broken.size > broken_before { sound.play(:whistle) }
+  var heard = noises.between(before, @playground.swing, impacts)
+  if @monitor.broken.size > broken_before { heard.push(:whistle) }
+  heard
+}
+
+// A claim can't call a method that edits, so this stands in for one.
+fn advanced(take start: Playground, seconds: F64) -> Playground {
+  start.advance(seconds)
+  start
 }
 
 // This hangs a new swing, and so is the only way to lose a wrap without unwinding it.
@@ -37,9 +48,15 @@ pub fn start_over() {
   @grab = none
 }
 
-pub fn choose_grip(chosen: Grip) { @grip = chosen }
+pub fn choose_grip(chosen: Grip) {
+  claim is_unmoved(old @playground.swing, @playground.swing)
+
+  @grip = chosen
+}
 
 pub fn catch_seat(lens: Lens, pointer: Pixel) {
+  claim is_unmoved(old @playground.swing, @playground.swing)
+
   caught = Grab(@grip, @playground.swing, lens, pointer)
   @playground.hold(caught.hand())
   @grab = caught
@@ -47,6 +64,8 @@ pub fn catch_seat(lens: Lens, pointer: Pixel) {
 }
 
 pub fn move_hand(lens: Lens, pointer: Pixel, is_sideways: Bool) {
+  claim is_unmoved(old @playground.swing, @playground.swing)
+
   if edit @grab is some(held) {
     held.move(@playground.swing, lens, pointer, is_sideways: is_sideways)
     @playground.hold(held.hand())
@@ -55,16 +74,22 @@ pub fn move_hand(lens: Lens, pointer: Pixel, is_sideways: Bool) {
 
 // `speed` is the pointer's, in pixels a second.
 pub fn throw_seat(lens: Lens, speed: Pixel) {
+  claim is_unmoved(old @playground.swing, @playground.swing)
+
   held = @grab else return
   @playground.let_go(held.throw_velocity(@playground.swing, lens, speed))
   @grab = none
 }
 
 pub fn drop_seat() {
+  claim is_unmoved(old @playground.swing, @playground.swing)
+
   if @grab.take() is not none { @playground.let_go(none) }
 }
 
 pub fn perform(stunt: Stunt) {
+  claim is_unmoved(old @playground.swing, @playground.swing)
+
   drop_seat()
   @playground.perform(stunt)
   @has_played = true
