@@ -20,7 +20,10 @@ pub fn expect_lawful_step(before: Swing, after: Swing) {
     (was, now) = (before.chains.winding(side).turns, after.chains.winding(side).turns)
     misses = was == 0 and to.x > bar_end and leans_clear(side, heading_of(before, to))
     expect now - was == if misses { 0 } else { passes_over(from, to) }
-    expect (to - vec3(min(to.x, bar_end), bar_height, 0.0)).length() > bar_radius
+
+    // A seat that's reeled in can move further in a step than the bar is thick.
+    parts = ((to - from).length() / 0.01).to_int_clamped(0, 1000) + 1
+    expect every i in 0..parts { is_outside_bar(to.mix(from, F64(i) / F64(parts))) }
 
     // The account rounds each length down to a micrometer.
     wrapped = min(coil_of(after, side).abs() / tau * 0.36, 1.8)
@@ -32,6 +35,10 @@ pub fn expect_lawful_step(before: Swing, after: Swing) {
     slack = 1.8 - wrapped - twisted - span_of(after, side, braid)
     expect after.slack(side).is_near(slack, 3e-6) and after.slack(side) >= -0.01
   }
+}
+
+fn is_outside_bar(point: Vector) -> Bool {
+  (point - vec3(min(point.x, bar_end), bar_height, 0.0)).length() > bar_radius
 }
 
 fn bolt_x(side: Side) -> F64 {

@@ -9,7 +9,7 @@ import ./seat { Limit, Seat, hook_rise }
 pub const step_seconds = 1.0 / 480.0
 pub const gravity = 9.8
 
-// These keep a step's move shorter than the bar is thick, and its turn far below half a turn.
+// These keep a step's coasting shorter than the bar is thick, and its turn far below half a turn.
 pub const top_speed = 16.0
 const top_spin = 45.0
 
