@@ -117,10 +117,11 @@ fn allowed_passes(stunt: Stunt, counts: (Int, Int)) -> List<Passes> {
     :hurl if left < 5 and right < 5 => [Passes { left: [1], right: [1] }]
     :hurl_back if left > -5 and right > -5 => [Passes { left: [-1], right: [-1] }]
     :hurl_crooked if counts is (0, 0) | (1, 0) => [Passes { left: [1] }]
-    :hurl_crooked if left < 5 and right < 5 => [
+    :hurl_crooked if left < 0 and right == 0 => [
       Passes { left: [1] },
       Passes { left: [1], right: [1] },
     ]
+    :hurl_crooked if left < 5 and right < 5 => [Passes { left: [1], right: [1] }]
     else => [Passes {}]
   }
 }
