@@ -378,6 +378,30 @@ test "Unwind frees any counts, after any twist and any throw" (
   expect_full_length(edit playground)
 }
 
+// The playground after its chains are wound up by hand, and then hauled round and round the bar.
+fn after_twisted_hauling(seed: u64) -> Playground {
+  var chance = random.new(seed), swing = Swing {}
+  hold(edit swing, :winding(chance.float() * 140.0 - 70.0), 5.0)
+  (x, radius) = (chance.float(), 0.1 + chance.float() * 0.5)
+  direction = if chance.below(2) == 0 { 1.0 } else { -1.0 }
+  for step in 0..chance.below(36 * 5) {
+    goal = frame.around_bar(x, F64(step) * direction * tau / 36.0, radius)
+    hold(edit swing, :carrying(goal), 0.04)
+  }
+
+  Playground(swing: swing)
+}
+
+test "a hook that's been drawn onto the bar's axis, beyond its end, doesn't freeze the seat" {
+  var playground = after_twisted_hauling(9178)
+  expect_full_length(edit playground)
+}
+
+test "a tight twist that's wedged under one chain's wraps can be unwound" {
+  var playground = after_twisted_hauling(each(1827, 5814, 8763))
+  expect_full_length(edit playground)
+}
+
 test "a seat that a wild throw has left resting on the bar is lifted off, and then thrown" {
   set_time_limit(120s)
   (counts, seed) = each(((4, 3), 104), ((3, 4), 608), ((3, 5), 850), ((4, 2), 297))
