@@ -402,6 +402,12 @@ test "a tight twist that's wedged under one chain's wraps can be unwound" {
   expect_full_length(edit playground)
 }
 
+test "Unwind frees chains that have been twisted and hauled round in any way" (seed: u64) {
+  set_time_limit(120s)
+  var playground = after_twisted_hauling(seed)
+  expect_full_length(edit playground)
+}
+
 test "a seat that a wild throw has left resting on the bar is lifted off, and then thrown" {
   set_time_limit(120s)
   (counts, seed) = each(((4, 3), 104), ((3, 4), 608), ((3, 5), 850), ((4, 2), 297))
