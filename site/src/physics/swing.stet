@@ -21,6 +21,9 @@ const reeling_tries = 40
 // In radians. Turning back round the bar by this much frees nearly 2 mm of chain.
 const loosening_turn = 0.03
 
+// A hook that's nearer the bar's axis than this, in meters, can't be loosened by a sideways shake.
+const near_axis = 0.02
+
 // The share of its speed that the seat loses each second, and more for each meter that it flies.
 const drag = 0.09
 const air_drag = 0.017
@@ -157,6 +160,15 @@ fn Swing.loosened(self, is_held: Bool) -> Swing? {
   for angle in [-loosening_turn, loosening_turn] {
     next = @moved_to(@seat.turned_round_bar(angle)) else continue
     if next.least_slack() > @least_slack() + reeling_stride / 4.0 { return next }
+  }
+
+  // Beyond the bar's end a hook can be drawn onto its axis, where the least move swings its chain
+  // far round the bar. Only a move straight outward leaves that as it is.
+  for side in Side.all {
+    outward = frame.from_axis(@seat.hook(side))
+    if outward.length() > near_axis { continue }
+    position = @seat.position + outward.normalize_or_zero() * reeling_stride
+    if @moved_to(Seat { ..@seat, position }) is some(next) { return next }
   }
 
   none
