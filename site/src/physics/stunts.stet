@@ -165,13 +165,16 @@ fn Performance.unwind(self, swing: Swing) -> Hand? {
   if @seconds > patience_seconds { return none }
 
   // A twist keeps the right chain from the end of the bar, so it comes out first. One that's wedged
-  // against the bar needs a wrap off instead, so the two take turns.
-  is_twisted = swing.chains.twist.turns != 0 and @seconds.floor_mod(10.0) < 5.0
+  // against the bar needs more room, so it takes turns with carrying both chains back.
+  if swing.chains.twist.turns != 0 {
+    wound = radians(swing.chains.left.angle() + swing.chains.right.angle()) / 2.0
+    is_making_room = @seconds.floor_mod(10.0) >= 5.0 and wound.abs() >= 0.5
+    return if is_making_room { lead_round(swing, wound) } else { :winding(0.0) }
+  }
 
   // A right hook that keeps catching the end of the bar is worked loose by straightening the seat.
   is_catching = swing.chains.left.turns.abs() >= 4 and @seconds > 3.0
-  is_straightening = is_catching and @seconds.floor_mod(2.0) > 1.0
-  if is_twisted or is_straightening { :winding(0.0) } else { carry_back(swing) }
+  if is_catching and @seconds.floor_mod(2.0) > 1.0 { :winding(0.0) } else { carry_back(swing) }
 }
 
 // Carries the seat back the way that it came, and then straightens it. The right chain is
