@@ -393,7 +393,7 @@ fn after_twisted_hauling(seed: u64) -> Playground {
 }
 
 test "a hook that's been drawn onto the bar's axis, beyond its end, doesn't freeze the seat" {
-  var playground = after_twisted_hauling(9178)
+  var playground = after_twisted_hauling(each(9178, 18789))
   expect_full_length(edit playground)
 }
 
