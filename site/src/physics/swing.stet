@@ -167,8 +167,10 @@ fn Swing.loosened(self, is_held: Bool) -> Swing? {
   for side in Side.all {
     outward = frame.from_axis(@seat.hook(side))
     if outward.length() > near_axis { continue }
-    position = @seat.position + outward.normalize_or_zero() * reeling_stride
-    if @moved_to(Seat { ..@seat, position }) is some(next) { return next }
+    for stride in [reeling_stride, reeling_stride / 5.0] {
+      position = @seat.position + outward.normalize_or_zero() * stride
+      if @moved_to(Seat { ..@seat, position }) is some(next) { return next }
+    }
   }
 
   none
