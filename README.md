@@ -9,6 +9,20 @@ in Chromium.
     stet test           # the page tests need Chromium
     stet prove
 
+## Open questions for the owner
+
+1. **What should a wrapped chain do beyond the bar's free end?** The spec says that a count changes
+   only when its chain really passes over the bar. Here a wrapped chain follows its hook round the
+   bar's axis, even a meter beyond the end. So Hurl, and then Shift-dragging the seat out to the right
+   at the bar's height, can take both wraps off while the seat's middle never gets above the bar, and
+   small circles out there add wraps. The drawn coil agrees with the count. The alternatives are that
+   such a chain keeps its count until it's back alongside the bar, or that its loops slip off the end.
+   Either would change what Unwind and the throw buttons do on a lopsided swing.
+2. **Should the bar catch an unwrapped chain that lies along it?** A chain misses if it's past the end
+   by 35 cm out from the axis, or at its hook if that's nearer. So the left chain goes uncounted when
+   its hook passes close to the bar and only just beyond its end, though nearly all of it was above
+   the bar.
+
 ## How to play
 
 Catch the seat with a mouse or a finger. What happens next depends on the grip:
@@ -18,12 +32,14 @@ Catch the seat with a mouse or a finger. What happens next depends on the grip:
 - **Shove** holds it by one end, and moves it crooked.
 - **Twist** winds the chains together as you stir round the seat.
 
-Hold Shift to slide the seat along the bar. Drag the park to look round, and scroll or pinch to
-zoom. The buttons do each trick for you, and each shows its key.
+With Throw or Shove, hold Shift to slide or flick the seat along the bar. Drag the park or press ←
+and → to look round, and scroll, pinch or press + and − to zoom. The buttons do each trick for you,
+and each shows its key.
 
 The bar has a free end on purpose. If both ends were held, the chains and the seat would make a
 closed loop, and one chain could never stay wrapped alone. Here a seat that leans out to the right
-as it goes over takes its right chain round the end, and only the left one wraps.
+as it goes over takes its right chain round the end, and only the left one wraps. Chains that are
+twisted together follow their braid, so that has to lean clear of the end too.
 
 ### The throw buttons
 
@@ -46,8 +62,8 @@ is thrown as it is.
 
 ## The rules that it keeps
 
-1. Each chain has an exact signed count of its wraps, which changes only when it passes over the
-   bar. Forward is positive. **Unwind** doesn't reset the counts: it carries the seat back over.
+1. Each chain has an exact signed count of its wraps, which changes only when its hook passes over
+   the bar's axis. Forward is positive. **Unwind** doesn't reset the counts: it carries the seat back over.
    Only **Start over**, which hangs a new swing, clears them.
 2. Wrapping and twisting use up hanging length, and unwinding gives all of it back. A chain is
    180 cm long. Each turn round the bar takes 36 cm, once the chain is above level. Each turn of
@@ -56,14 +72,14 @@ is thrown as it is.
 ### Proved
 
 - Only a step of the motion moves the seat or changes a count. Taking hold, letting go and pressing
-  a trick's button don't, and a frame is nothing but whole steps. No handler but Start over's calls
-  for a new swing. That the page shows the latest swing, and doesn't put back an earlier one, is
-  only tested.
+  a trick's button don't, and a frame is nothing but whole steps from the latest swing. Only the sign
+  can call for Start over. A function that's added to game.stet needs a claim of its own for this to
+  stay true, and what the page draws is only tested.
 - In each step, whatever the hand or a stunt does, a chain's count changes by one if its hook's
   straight move passes over the bar's axis, with the sign of that direction, and otherwise stays the
   same. The one exception is an unwrapped chain that leans past the free end, which stays unwrapped.
   No chain leans that far while its hook is alongside the bar. Working out where the hook is, and
-  which chains beyond the end lean far enough, is only tested.
+  which chains or braids beyond the end lean far enough, is only tested.
 - Swinging underneath never counts, and nor does rising on one side and falling back. Apart from
   that exception, a move back counts as the opposite of the move there.
 - In each step the twist follows the seat, whatever the wraps are. It's read at one or more points
@@ -89,32 +105,39 @@ tested.
 ### Only tested
 
 - Each step of generated blows, hauls, stunts and rough play, against a referee that has its own
-  figures and geometry. It checks every pass over the bar and every miss, each chain's lengths and
-  slack, and that the twist gains or loses a turn only where the chains cross.
+  figures and geometry. It checks every pass over the bar and every miss, that no hook cuts through
+  the bar, each chain's lengths and slack, and that the twist gains or loses a turn only where the chains cross.
 - The motion: the pendulum's period, slack throws and crashes, the lift and the back-and-forth of a
   twist, one-chain wraps, and that a free swing doesn't gain noticeable energy.
 - What the throw buttons do. Each is pressed at all 49 pairs of counts within the limits, and on
   seats that swing, spin and tumble at random. Every pass over the bar is checked, and so is that the
   hand has let go before it. Outside the limits, it's checked that the seat flies off.
-- That Unwind gives back all of the length after random stunts and hard flicks, from seats that once
-  wedged, and from chains that are five wraps apart.
-- That the chain that's drawn goes round the bar, and round the other chain, as often as the
-  figures say.
+- That Unwind gives back all of the length after random stunts, hard flicks and hauling of twisted
+  chains, from seats that once wedged or froze, and from every pair of counts from −4 to +4 that are
+  up to seven apart.
+- That an untwisted chain that has settled is drawn going round the bar as often as the figures say,
+  and twisted ones round each other, and that a chain that misses the bar is drawn clear of its end.
+- That a flick sends the seat on as the hand was moving it.
 - The page: its figures, the seat's place on the canvas, the sign, the keys, touch, interrupted
   gestures and a phone's layout. Which noises are made is tested, but not how they sound.
 
 ### Limits
 
 The chains are weightless, and touch only the bar and each other's braid, so a slack one can be seen
-to pass through the seat or the other chain.
+to pass through the seat or the other chain. A slack loop that's thrown over the bar without its hook
+drops through the bar. A twist that's wedged right against the bar can be drawn on the wrong side of
+it, so that a chain seems to have one wrap more or less than it has.
+
+A seat that has overshot its chains is reeled in at once, which in rough play has been by up to 20 cm.
 
 The twist is the seat's turn as it's seen along the chains. So it can change by about half a turn in
 an instant, when the seat cartwheels or swings out in line with the bar.
 
 A hard throw by hand can jam a seat that's wound right up to the bar, and it then stays there until a
 button or the pointer takes hold of it. Under four wraps, most of a turn of twist can wedge too. A
-hurl the other way frees that, and so does Unwind, which freed the seat after each of 32,000 sessions
-of rough random play. Start over always works.
+hurl the other way frees that, and so does Unwind, which freed the seat after each of about 48,000
+sessions of rough random play. It can't free counts of +4 and −4, which are eight apart, though no
+play has been found that leads there. Start over always works.
 
 A hard throw can also leave the seat lying on the bar, with a hook above it, so that it never comes
 down. A throw button usually lifts it off first, but may take a chain over the bar in doing so.
@@ -130,4 +153,5 @@ Everything is in site/src.
 - game.stet holds the state. stage, screen, controls, gauges, sign and sound make the page.
 
 The page uses Stet's look, icons, shortcuts, extra/gestures and extra/space. It leaves out toasts,
-since one throw can break three rules and their notices would cover the swing.
+since one throw can break three rules and their notices would cover the swing. The camera's keys are
+shortcuts, since gestures.key ignores a key while a button has the focus.
