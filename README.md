@@ -135,7 +135,7 @@ an instant, when the seat cartwheels or swings out in line with the bar.
 
 A hard throw by hand can jam a seat that's wound right up to the bar, and it then stays there until a
 button or the pointer takes hold of it. Under four wraps, most of a turn of twist can wedge too. A
-hurl the other way frees that, and so does Unwind, which freed the seat after each of about 48,000
+hurl the other way frees that, and so does Unwind, which freed the seat after each of about 50,000
 sessions of rough random play. It can't free counts of +4 and −4, which are eight apart, though no
 play has been found that leads there. Start over always works.
 
