@@ -1,5 +1,5 @@
-import test_tabs { css, wait }
-import ./app { catch_resting_seat, open_playground, point_to, shows_seat_at }
+import test_tabs { becomes_true, css, wait }
+import ./app { carry_to, catch_resting_seat, open_playground, point_to, shows_seat_at }
 import ./gauges { wraps }
 
 with test_tabs
@@ -26,4 +26,23 @@ test "starting over in the middle of a stunt gives a fresh swing and a clean sig
   wait(1500ms)
   expect wraps(tab) == ["0 wraps", "0 wraps"] and tab.is_visible("0 of 9 broken")
   expect shows_seat_at(tab, 0.0, 0.543, 0.0)
+}
+
+// One wrap lifts the seat to 87 cm, and it's caught as it swings through there.
+test "sliding a wrapped seat out past the bar's end and up doesn't count as unwinding it" {
+  set_time_limit(120s)
+  tab = open_playground()
+  tab.click("Hurl")
+  wait(8s)
+  expect becomes_true(20s, () => shows_seat_at(tab, 0.0, 0.87, 0.0))
+  point_to(tab, 0.0, 0.87, 0.0)
+  tab.pointer_down()
+  tab.key_down("shift")
+  for (x, y) in [(1.0, 1.5), (1.0, 2.55), (1.0, 1.5), (0.0, 0.87)] {
+    carry_to(tab, x, y, 0.0)
+    expect wraps(tab) == ["+1 wrap", "+1 wrap"]
+  }
+
+  expect tab.texts(css(".hanging dd")) == ["153 cm", "153 cm"]
+  expect not tab.texts(css("s")).has("Do not unwind it yourself")
 }

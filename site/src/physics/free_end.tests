@@ -1,0 +1,103 @@
+// What wrapped chains do when the seat is out beyond the bar's free end.
+import math { tau }
+import vectors { vec3 }
+import ../rules/chains { Side }
+import ./frame { Vector, bar_height }
+import ./playground { Playground, expect_full_length, play, step_lawfully }
+import ./stunts { Stunt }
+import ./swing { step_seconds, wraps }
+
+// A playground, and each pair of counts that it has shown in turn.
+data Session { playground: Playground, counts: List<(Int, Int)> }
+
+fn Session.new(stunts: [Stunt]) -> Session {
+  var playground = Playground()
+  for stunt in stunts { play(edit playground, stunt, 6.0) }
+  Session { playground, counts: [wraps(playground.swing)] }
+}
+
+fn Session.position(self) -> Vector { @playground.swing.seat.position }
+
+fn Session.wait(edit self, seconds: F64) {
+  for _ in 0..(seconds / step_seconds).to_int_clamped() {
+    step_lawfully(edit @playground)
+    if @counts.last() != wraps(@playground.swing) { @counts.push(wraps(@playground.swing)) }
+  }
+}
+
+// Moves the hand along a path in a second and a half.
+fn Session.lead(edit self, path: fn(F64) -> Vector) {
+  for step in 1..=90 {
+    @playground.hold(:carrying(path(F64(step) / 90.0)))
+    @wait(1.0 / 60.0)
+  }
+}
+
+// Catches the seat, and takes it to each of these points in straight lines.
+fn Session.slide(edit self, stops: [Vector]) {
+  var from = @position()
+  for to in stops {
+    @lead(share => from.mix(to, share))
+    from = to
+  }
+}
+
+// Leads the seat once round the line of the bar, from straight below it.
+fn Session.circle(edit self, x: F64, radius: F64, direction: F64) {
+  @lead(share => frame.around_bar(x, share * tau * direction, radius))
+}
+
+test "a seat that's raised to the bar's height beyond its end keeps its wraps" {
+  set_time_limit(120s)
+  (stunt, counts, hanging) = each(
+    (Stunt.hurl, (1, 1), [153, 153]),
+    (:hurl_back, (-1, -1), [153, 153]),
+    (:hurl_crooked, (1, 0), [153, 180]),
+  )
+
+  var session = Session([stunt])
+  (below, out, up) = (vec3(0.0, 1.2, 0.0), vec3(1.0, 1.2, 0.0), vec3(1.0, bar_height, 0.0))
+  session.slide([below, out, up])
+  session.wait(2.0)
+  session.slide([out, below])
+  session.playground.let_go(none)
+  session.wait(30.0)
+  expect session.counts == [counts]
+  expect Side.all.map(side => session.playground.swing.chains.centimeters(side).hanging) == hanging
+}
+
+test "with no wraps, the seat follows the hand all the way up beyond the end" {
+  var session = Session([])
+  (below, out, up) = (vec3(0.0, 1.2, 0.0), vec3(1.0, 1.2, 0.0), vec3(1.0, bar_height, 0.0))
+  session.slide([below, out, up])
+  session.wait(2.0)
+  expect (session.position() - up).length() < 0.001
+  session.slide([out, below])
+  expect session.counts == [(0, 0)]
+}
+
+test "small circles beyond the end neither add wraps nor take them off" {
+  var session = Session([:hurl])
+  session.slide([vec3(1.2, 1.7, 0.0), frame.around_bar(1.2, 0.0, 0.1)])
+  for direction in [1.0, 1.0, 1.0, -1.0, -1.0, -1.0] { session.circle(1.2, 0.1, direction) }
+  expect session.counts == [(1, 1)]
+  expect_full_length(edit session.playground)
+  expect wraps(session.playground.swing) == (0, 0)
+}
+
+test "a wide circle beyond the end takes both chains over" {
+  (direction, counts) = each((1.0, (2, 2)), (-1.0, (0, 0)))
+  var session = Session([:hurl])
+  session.slide([frame.around_bar(0.6, 0.0, 0.7)])
+  session.circle(0.6, 0.7, direction)
+  expect wraps(session.playground.swing) == counts
+}
+
+test "a flick up toward the free end doesn't take a wrap off" {
+  var session = Session([:hurl])
+  session.slide([vec3(0.0, 1.2, 0.0)])
+  session.wait(1.0)
+  session.playground.let_go(vec3(4.0, 5.0, 0.0))
+  session.wait(8.0)
+  expect session.counts == [(1, 1)]
+}
