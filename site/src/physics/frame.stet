@@ -3,7 +3,7 @@
 import math { tau }
 import vectors { Vec3, vec3 }
 import ../rules/chains { Side }
-import ../rules/winding { Place }
+import ../rules/winding { Place, Spot }
 
 pub type Vector = Vec3<F64>
 
@@ -44,6 +44,8 @@ pub fn radians(angle: Int) -> F64 {
 }
 
 pub fn place_of(point: Vector) -> Place { Place.of(-point.z, point.y - bar_height) }
+
+pub fn spot_of(point: Vector) -> Spot { Spot.of(place_of(point), point.x - bar_end) }
 
 pub fn from_axis(point: Vector) -> Vector { vec3(0.0, point.y - bar_height, point.z) }
 

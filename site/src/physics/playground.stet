@@ -4,7 +4,7 @@ import ./droop { Droop }
 import ./frame { Vector }
 import ./hand { Hand }
 import ./stunts { Performance, Stunt, is_throw }
-import ./swing { Impacts, Swing, is_counted, is_unmoved, step_seconds }
+import ./swing { Impacts, Swing, is_counted, is_unmoved, keeps_its_loops, step_seconds }
 
 pub type Playground {
   pub readonly swing: Swing,
@@ -88,6 +88,7 @@ fn after_step(take playground: Playground) -> Playground {
 fn Playground.step(edit self) -> Impacts {
   // No stunt or hand can get round the rules that the swing keeps.
   claim is_counted(old @swing, @swing)
+  claim keeps_its_loops(old @swing, @swing)
 
   // A throw button that's been pressed goes on until it has thrown, for less than four seconds.
   claim if old @performance is some(was) and is_throw(was.stunt) {

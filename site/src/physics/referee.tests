@@ -20,6 +20,7 @@ pub fn expect_lawful_step(before: Swing, after: Swing) {
     (was, now) = (before.chains.winding(side).turns, after.chains.winding(side).turns)
     misses = was == 0 and to.x > bar_end and leans_clear(side, heading_of(before, to))
     expect now - was == if misses { 0 } else { passes_over(from, to) }
+    expect was == 0 or now == was or is_high_enough(from, to)
 
     // A seat that's reeled in can move further in a step than the bar is thick.
     parts = ((to - from).length() / 0.01).to_int_clamped(0, 1000) + 1
@@ -59,6 +60,14 @@ fn passes_over(from: Vector, to: Vector) -> Int {
   if (from_ahead > 0.0) == (to_ahead > 0.0) { return 0 }
   height = from_above + (to_above - from_above) * from_ahead / (from_ahead - to_ahead)
   if height <= 0.0 { 0 } else if from_ahead > 0.0 { 1 } else { -1 }
+}
+
+// A wrapped chain goes over only if its hook crosses at least half as far above the axis as it's
+// past the end. The margin is for the rounding to hundredths of a millimeter.
+fn is_high_enough(from: Vector, to: Vector) -> Bool {
+  (from_ahead, to_ahead) = (sighting(from).0, sighting(to).0)
+  crossing = from.mix(to, from_ahead / (from_ahead - to_ahead))
+  crossing.y - bar_height >= (crossing.x - bar_end) / 2.0 - 1e-5
 }
 
 // The bar catches any chain that's still alongside it 35 cm out, or where it's heading if that's

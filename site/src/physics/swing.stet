@@ -120,8 +120,18 @@ spec fn has_followed_hook(before: Swing, after: Swing, side: Side) -> Bool {
     and to.turns == from.turns + (if misses { 0 } else { winding.crossing(from.place, to.place) })
 }
 
+// No loop slips off the free end, and none is put on from out there.
+pub spec fn keeps_its_loops(before: Swing, after: Swing) -> Bool {
+  every side: Side {
+    (was, now) = (before.chains.winding(side).turns, after.chains.winding(side).turns)
+    (from, to) = (frame.spot_of(before.seat.hook(side)), frame.spot_of(after.seat.hook(side)))
+    was == 0 or now == was or not winding.is_low_pass(from, to)
+  }
+}
+
 pub fn Swing.step(edit self, is_held: Bool = false) -> Impacts {
   claim is_counted(old self, self)
+  claim keeps_its_loops(old self, self)
   claim if (old self).is_possible() { @is_possible() }
 
   impacts = @feel_forces()

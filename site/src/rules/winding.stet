@@ -51,6 +51,36 @@ pub fn crossing(from: Place, to: Place) -> Int {
   0
 }
 
+// A place, and how far it is past the bar's free end. That's negative alongside the bar.
+pub data Spot { place: Place, past_end: Offset }
+
+pub fn Spot.of(place: Place, past_end: F64) -> Spot {
+  Spot { place, past_end: to_offset(past_end) }
+}
+
+// Whether it's past the end, and less than half as far above the axis as that.
+pub fn Spot.is_low(self) -> Bool { @past_end > 0 and 2 * @place.above < @past_end }
+
+// Whether a straight move passes over the axis at a low spot, where a wrapped chain would have to
+// slip round the end of the bar to follow it.
+pub fn is_low_pass(from: Spot, to: Spot) -> Bool {
+  spec passes = crossing(from.place, to.place) != 0
+  claim if result { passes }
+  claim if passes and from.is_low() and to.is_low() { result }
+
+  // A pass that's alongside the bar, or high enough from start to finish, is never low.
+  claim if from.past_end <= 0 and to.past_end <= 0 { not result }
+  claim if 2 * from.place.above >= from.past_end and 2 * to.place.above >= to.past_end {
+    not result
+  }
+
+  // Each end of the move counts for more at the axis, the further the other end is from there.
+  (from_weight, to_weight) = (to.place.ahead.abs(), from.place.ahead.abs())
+  above = from.place.above * from_weight + to.place.above * to_weight
+  past_end = from.past_end * from_weight + to.past_end * to_weight
+  crossing(from.place, to.place) != 0 and 2 * above < past_end
+}
+
 // Only `follow` can change the count, since other files can't write it.
 pub type Winding { pub readonly turns: Int, pub readonly place: Place }
 

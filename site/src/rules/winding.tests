@@ -57,3 +57,21 @@ test "the angle is the sum of the moves, whatever their sizes" (moves: List<i8>)
     expect (winding.angle() - degrees * 1000).abs() <= 1
   }
 }
+
+// A spot by its distances in centimeters.
+fn spot(ahead: F64, above: F64, past_end: F64) -> Spot {
+  Spot.of(Place.of(ahead / 100.0, above / 100.0), past_end / 100.0)
+}
+
+test "a hook that's 60 cm past the end has to cross at least 30 cm above the axis" {
+  ahead = each(1.0, -1.0)
+  expect is_low_pass(spot(ahead, 29.999, 60.0), spot(-ahead, 29.999, 60.0))
+  expect not is_low_pass(spot(ahead, 30.0, 60.0), spot(-ahead, 30.0, 60.0))
+}
+
+test "a pass is judged where it crosses, and not where it starts or ends" {
+  expect is_low_pass(spot(1.0, 28.0, 60.0), spot(-3.0, 35.0, 60.0))
+  expect not is_low_pass(spot(3.0, 28.0, 60.0), spot(-1.0, 35.0, 60.0))
+  expect is_low_pass(spot(3.0, 30.0, 55.0), spot(-1.0, 30.0, 62.0))
+  expect not is_low_pass(spot(1.0, 30.0, 55.0), spot(-3.0, 30.0, 62.0))
+}
