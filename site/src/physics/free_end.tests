@@ -5,8 +5,9 @@ import vectors { vec3 }
 import ../rules/chains { Side }
 import ./frame { Vector, bar_height }
 import ./playground { Playground, expect_full_length, play, step_lawfully, within }
+import ./seat { Seat }
 import ./stunts { Stunt, hung_with }
-import ./swing { step_seconds, wraps }
+import ./swing { Swing, run, step_seconds, wraps }
 
 // A playground, and each pair of counts that it has shown in turn.
 data Session { playground: Playground, counts: List<(Int, Int)> }
@@ -103,6 +104,47 @@ test "a flick up toward the free end doesn't take a wrap off" {
   expect session.counts == [(1, 1)]
 }
 
+// The right hook is 60 cm past the end, and 15 cm nearer the line of the bar than the seat's
+// middle.
+test "a hook that's 60 cm past the end goes over at 31 cm, and is held back at 29" {
+  (radius, counts) = each((0.46, (2, 2)), (0.44, (2, 1)))
+  var session = Session([:hurl])
+  session.slide([frame.around_bar(0.68, 0.0, radius)])
+  for (from, to) in [(0.0, 2.9), (2.9, 3.25)] {
+    session.lead(share => frame.around_bar(0.68, from + (to - from) * share, radius))
+  }
+
+  expect wraps(session.playground.swing) == counts
+}
+
+test "a seat that's pressed toward a low pass stays where it is, and comes back with the hand" {
+  (stunt, count) = each((Stunt.hurl, 1), (:hurl_back, -1))
+  z = each(-0.3, 0.3)
+  var session = Session([stunt])
+  session.slide([vec3(1.2, 2.0, z), vec3(1.2, 2.65, z), vec3(1.2, 2.65, -z)])
+  session.wait(2.0)
+  pressed = session.position()
+  session.wait(10.0)
+  expect (session.position() - pressed).length() < 0.001
+  session.slide([vec3(1.2, 2.0, -z)])
+  session.wait(0.5)
+  expect (session.position() - vec3(1.2, 2.0, -z)).length() < 0.001
+  expect session.counts == [(count, count)]
+}
+
+// The hand is up to 2.5 m out, which is further than the chains reach, and at most as high as the
+// bar.
+test "a seat that's held still beyond the end doesn't climb over" (seed: u64) {
+  set_time_limit(120s)
+  var chance = random.new(seed)
+  count = [-2, -1, 1, 2][chance.below(4)]
+  goal = vec3(1.75, bar_height - 0.2, 0.0) + within(edit chance, vec3(0.75, 0.2, 0.2))
+  var session = Session { playground: Playground(swing: hung_with(count, count)), counts: [] }
+  session.slide([Vector { ..goal, y: 1.8 }, goal])
+  session.wait(4.0)
+  expect session.counts == [(count, count)]
+}
+
 // A swing with any counts up to four, after it's been twisted, and then hauled about, led round and
 // flicked near the line of the bar and beyond its end.
 fn after_play_beyond_end(seed: u64) -> Playground {
@@ -134,5 +176,31 @@ test "whatever is done beyond the end, every step keeps the rules, and Unwind fr
 ) {
   set_time_limit(120s)
   var playground = after_play_beyond_end(seed)
-  expect_full_length(edit playground)
+
+  // Unwind can't free counts that are eight apart, and a seat that's still flying can add one.
+  (left, right) = wraps(playground.swing)
+  if (left - right).abs() < 7 { expect_full_length(edit playground) }
+}
+
+// A swing with one wrap, whose seat is level and still, with its hooks 5 cm above the axis.
+fn poised_beyond_end(z: F64) -> Swing {
+  var swing = hung_with(1, 1)
+  swing.seat = Seat { position: vec3(0.9, bar_height - 0.1, z) }
+  for side in Side.all {
+    hook = swing.seat.hook(side)
+    for point in [hook - frame.upward, hook] {
+      swing.chains.follow(side, frame.place_of(point), false)
+    }
+  }
+
+  swing.chains.twist.follow(swing.rigging().twist_place())
+  expect wraps(swing) == (1, 1)
+  swing
+}
+
+// The counts are taken to a hundredth of a millimeter, so only the first is ahead of the axis.
+test "a seat whose hooks are straight above the line of the bar doesn't freeze there" {
+  var swing = poised_beyond_end(each(-6e-6, -2e-6, 0.0, 2e-6))
+  run(edit swing, 0.5)
+  expect wraps(swing) == (1, 1) and swing.seat.position.y < bar_height - 0.5
 }

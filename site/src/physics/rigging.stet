@@ -9,6 +9,9 @@ import ../rules/winding { Place }
 const shortest_lever = 0.005
 const shortest_spine = 0.16
 
+// How far a wrapped chain keeps its hook from a pass that would be too low, in meters.
+const loop_clearance = 0.02
+
 // At this distance from the spine, a turn of braid is about as long as the account says.
 pub const braid_radius = 0.021
 
@@ -144,6 +147,23 @@ pub fn Rigging.limit(self, chains: Chains, seat: Seat, side: Side) -> Limit {
 pub fn Rigging.bunching(self, seat: Seat) -> Limit {
   var limit = Limit { gap: max(@length - shortest_spine, 0.0), push: frame.zero, turn: frame.zero }
   pull(edit limit, seat, @top + @spine * @length, @spine)
+  limit
+}
+
+// A loop can't slip off the free end. So out there a wrapped chain keeps its hook on the side of
+// the axis that it rose on, until it's high enough to go over. This limit never pushes upward.
+pub fn loop_limit(chains: Chains, seat: Seat, side: Side, seconds: F64) -> Limit? {
+  if chains.winding(side).turns == 0 { return none }
+  hook = seat.hook(side)
+  next_hook = hook + (seat.velocity + seat.spin().cross(hook - seat.position)) * seconds
+  if not frame.spot_of(hook).is_low() and not frame.spot_of(next_hook).is_low() { return none }
+
+  // Its side is the one that the count has it on, or it could be pushed into a pass that's refused.
+  (place, outward) = (frame.place_of(hook), frame.from_axis(hook))
+  aside = if place.ahead > 0 { frame.forward } else { -frame.forward }
+  away = if place.above < 0 { outward.normalize_or_zero() } else { aside }
+  var limit = Limit { gap: outward.dot(away) - loop_clearance, push: frame.zero, turn: frame.zero }
+  pull(edit limit, seat, hook, away)
   limit
 }
 

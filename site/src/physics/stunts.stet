@@ -195,12 +195,12 @@ fn carry_back(swing: Swing) -> Hand? {
 
 // Chains that are six wraps apart can't be freed that way, since the left one would need a sixth.
 // So they're given about the same length, and the right hook alone is taken round beyond the bar's
-// end.
+// end. It keeps close to the end, and wide of the axis, so that it's high enough to go over.
 fn even_out(swing: Swing, direction: F64) -> Hand {
   wound = radians(swing.chains.left.angle()) - direction * 3.0 * tau
   if wound.abs() >= 0.5 { return lead_round(swing, wound) }
   if swing.seat.hook(:right).x < 0.42 { return :threading(frame.around_bar(0.5, 0.0, 0.15)) }
-  :threading(frame.around_bar(0.5, radians(swing.chains.right.place.bearing()) + direction, 0.08))
+  :threading(frame.around_bar(0.45, radians(swing.chains.right.place.bearing()) + direction, 0.14))
 }
 
 // Leads the seat on round the bar, to take off this angle.

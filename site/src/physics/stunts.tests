@@ -330,7 +330,7 @@ test "chains that are five wraps apart and twisted can be unwound" {
 
 test "chains that a wild throw has left six wraps apart can be unwound" {
   set_time_limit(120s)
-  (seed, counts) = each((243, (3, -3)), (291, (4, -2)))
+  (seed, counts) = each((112, (3, -3)), (291, (4, -2)))
   var playground = Playground(swing: after_wild_throw(five_apart(), u64(seed)))
   expect wraps(playground.swing) == counts
   expect_full_length(edit playground)

@@ -3,7 +3,7 @@ import ../rules/chains { Chains, Side, to_meters }
 import ../rules/winding
 import ./contacts
 import ./frame { Vector, across, limited }
-import ./rigging { Ends, Rigging, twist_route }
+import ./rigging { Ends, Rigging, loop_limit, twist_route }
 import ./seat { Limit, Seat, hook_rise }
 
 pub const step_seconds = 1.0 / 480.0
@@ -152,7 +152,7 @@ pub fn Swing.step(edit self, is_held: Bool = false) -> Impacts {
 // The swing after a small shake that gives its tighter chain more slack, if there is one.
 fn Swing.loosened(self, is_held: Bool) -> Swing? {
   claim if result is some(next) { next.is_possible() }
-  claim if result is some(next) { has_followed(self, next) }
+  claim if result is some(next) { has_followed(self, next) and keeps_its_loops(self, next) }
 
   for axis in [frame.upward, frame.forward, frame.rightward] {
     for stride in [-reeling_stride, reeling_stride] {
@@ -195,6 +195,7 @@ fn Swing.feel_forces(edit self) -> Impacts {
   @slow_down(rigging)
 
   tethers = Side.all.map(side => rigging.limit(@chains, @seat, side))
+    + Side.all.filter_map(side => loop_limit(@chains, @seat, side, step_seconds))
   solids = contacts.limits(@seat)
   impacts = Impacts { jerk: @hardest(tethers), knock: @hardest(solids) }
 
@@ -216,13 +217,13 @@ fn Swing.hardest(self, limits: [Limit]) -> F64 {
 // its way.
 fn Swing.moved_to(self, take seat: Seat) -> Swing? {
   claim if result is some(next) { next.is_possible() }
-  claim if result is some(next) { has_followed(self, next) }
+  claim if result is some(next) { has_followed(self, next) and keeps_its_loops(self, next) }
 
   for _ in 0..reeling_tries {
     var next = Swing { seat, chains: @chains }
     next.count_turns(self)
     if next.is_within_reach() {
-      return if next.is_clear_of_bar() { next } else { none }
+      return if next.is_clear_of_bar() and not @slips_a_loop(seat) { next } else { none }
     }
 
     seat.position -= next.rigging().spine * reeling_stride
@@ -230,6 +231,14 @@ fn Swing.moved_to(self, take seat: Seat) -> Swing? {
   }
 
   none
+}
+
+// Whether a move to here would take a wrapped chain round the free end.
+fn Swing.slips_a_loop(self, seat: Seat) -> Bool {
+  Side.all.any(side => {
+    (from, to) = (frame.spot_of(@seat.hook(side)), frame.spot_of(seat.hook(side)))
+    @chains.winding(side).turns != 0 and winding.is_low_pass(from, to)
+  })
 }
 
 // Whether a chain is clear of the bar's free end as its hook moves here. One that has crossed the

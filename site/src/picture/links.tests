@@ -1,3 +1,4 @@
+import vectors { vec3 }
 import ../physics/hand { hold }
 import ../physics/stunts { hung_with }
 import ../physics/swing { Swing, launched, step_seconds }
@@ -47,6 +48,20 @@ test "after a flick at any counts, each untwisted chain is drawn with the turns 
   for side in Side.all {
     turns = radians(chains.winding(side).angle()) / tau
     expect chains.twist.turns != 0 or turns_round_bar(path(playground, side)).is_near(turns, 0.01)
+  }
+}
+
+test "a wrapped chain that's held up beyond the bar's end is drawn with the turns that it has" {
+  (count, z) = (each(-1, 1, 2), each(-0.3, 0.3))
+  var playground = Playground(swing: hung_with(count, count))
+  for goal in [vec3(1.0, 2.0, z), vec3(1.0, 2.55, z), vec3(1.0, 2.55, -z)] {
+    playground.hold(:carrying(goal))
+    playground.advance(2.0)
+    for side in Side.all {
+      chain = playground.swing.chains.winding(side)
+      expect chain.turns == count
+      expect turns_round_bar(path(playground, side)).is_near(radians(chain.angle()) / tau, 0.01)
+    }
   }
 }
 
