@@ -182,10 +182,10 @@ test "whatever is done beyond the end, every step keeps the rules, and Unwind fr
   if (left - right).abs() < 7 { expect_full_length(edit playground) }
 }
 
-// A swing with one wrap, whose seat is level and still, with its hooks 5 cm above the axis.
-fn poised_beyond_end(z: F64) -> Swing {
+// A swing with one wrap, whose seat is level and still. Its hooks are 15 cm above this point.
+fn poised_at(position: Vector) -> Swing {
   var swing = hung_with(1, 1)
-  swing.seat = Seat { position: vec3(0.9, bar_height - 0.1, z) }
+  swing.seat = Seat { position }
   for side in Side.all {
     hook = swing.seat.hook(side)
     for point in [hook - frame.upward, hook] {
@@ -200,7 +200,15 @@ fn poised_beyond_end(z: F64) -> Swing {
 
 // The counts are taken to a hundredth of a millimeter, so only the first is ahead of the axis.
 test "a seat whose hooks are straight above the line of the bar doesn't freeze there" {
-  var swing = poised_beyond_end(each(-6e-6, -2e-6, 0.0, 2e-6))
+  var swing = poised_at(vec3(0.9, bar_height - 0.1, each(-6e-6, -2e-6, 0.0, 2e-6)))
   run(edit swing, 0.5)
   expect wraps(swing) == (1, 1) and swing.seat.position.y < bar_height - 0.5
+}
+
+// The right hook starts 5 mm higher than it has to be, but would cross 7 mm too low.
+test "a seat that dives toward a low pass is turned aside, and not stopped dead" {
+  var swing = poised_at(vec3(0.68, bar_height + 0.155, -0.003))
+  swing.seat.velocity = vec3(0.0, -8.0, 2.0)
+  _ = swing.step()
+  expect swing.chains.right.turns == 1 and swing.seat.velocity.y < -7.0
 }
