@@ -363,6 +363,32 @@ test "Unwind frees any counts that are up to seven apart, whether or not they're
   expect_full_length(edit playground)
 }
 
+// A swing with three wraps each way, whose seat is hauled out past the bar's end and set tumbling.
+fn tumbling_six_apart(seed: u64) -> Playground {
+  var chance = random.new(seed)
+  direction = chance.below(2) * 2 - 1
+  var swing = hung_with(3 * direction, -3 * direction)
+  goal = vec3(0.9, frame.bar_height - 0.15, 0.0) + within(edit chance, vec3(0.5, 0.3, 0.3))
+  is_square = chance.below(2) == 0
+  grip: Hand = if is_square { :carrying(goal) } else { :dragging(goal, Side.all[chance.below(2)]) }
+  hold(edit swing, grip, 0.3 + chance.float())
+  swing.seat.set_spin(within(edit chance, vec3(20.0, 20.0, 20.0)))
+  run(edit swing, chance.float() * 0.15)
+  Playground(swing: swing)
+}
+
+// The plank then holds the right hook too far out to go over.
+test "counts that are six apart can be unwound when the seat has its back to the bar's end" {
+  var playground = tumbling_six_apart(each(1648, 4297))
+  expect_full_length(edit playground)
+}
+
+test "Unwind frees counts that are six apart, whichever way the seat is facing" (seed: u64) {
+  set_time_limit(120s)
+  var playground = tumbling_six_apart(seed)
+  expect_full_length(edit playground)
+}
+
 type Wraps = Int where -3 <= it <= 3
 
 test "Unwind frees any counts, after any twist and any throw" (
