@@ -173,7 +173,8 @@ fn Performance.unwind(self, swing: Swing) -> Hand? {
   }
 
   // A right hook that keeps catching the end of the bar is worked loose by straightening the seat.
-  is_catching = swing.chains.left.turns.abs() >= 4 and @seconds > 3.0
+  (left, right) = (swing.chains.left.turns, swing.chains.right.turns)
+  is_catching = (left.abs() >= 4 or (left - right).abs() >= 6) and @seconds > 3.0
   if is_catching and @seconds.floor_mod(2.0) > 1.0 { :winding(0.0) } else { carry_back(swing) }
 }
 
