@@ -65,6 +65,33 @@ test "a wrapped chain that's held up beyond the bar's end is drawn with the turn
   }
 }
 
+// How often a chain is drawn passing over the bar itself, and not over its axis beyond the end.
+fn passes_over_bar(points: [Vector]) -> Int {
+  var passes = 0
+  for i in 1..points.size {
+    if points[i].x <= frame.bar_end {
+      passes += crossing(frame.place_of(points[i - 1]), frame.place_of(points[i]))
+    }
+  }
+
+  passes
+}
+
+test "a slack chain that's held up beyond the end is drawn with all its loops still on the bar" {
+  (count, z) = (each(-2, -1, 1, 2), each(-0.3, -0.03, 0.03, 0.3))
+  var playground = Playground(swing: hung_with(count, count))
+  for goal in [vec3(1.0, 2.0, z), vec3(1.0, 2.5, z)] {
+    playground.hold(:carrying(goal))
+    playground.advance(2.0)
+  }
+
+  for side in Side.all {
+    expect playground.swing.chains.winding(side).turns == count
+    expect passes_over_bar(path(playground, side)) == count
+    expect length_of(path(playground, side)).is_near(1.8, 0.15)
+  }
+}
+
 test "a chain is drawn at its own length while it's thrown, slack and wrapped" {
   var playground = Playground(swing: launched(each(8.2, 10.0, 14.0)))
   for _ in 0..200 {
