@@ -1,9 +1,10 @@
 // How a slack chain droops and whips about. A chain is light beside the seat, so this follows the
 // swing and never pushes back on it.
+import math { pi, tau }
 import ../rules/chains { Side }
 import ../rules/winding { crossing }
 import ./frame { Vector, limited }
-import ./rigging { top_of }
+import ./rigging { coil_angle, top_of }
 import ./swing { Swing, gravity, step_seconds }
 
 const segments = 18
@@ -12,6 +13,9 @@ const damping = 0.996
 // A chain with less slack than this is drawn straight.
 const tautness = 0.001
 
+// A loop is fully draped once its hook is this far past the end, and this far too low to go over.
+const draping_depth = 0.05
+
 data Bead { at: Vector, before: Vector }
 
 // A string of beads, from where a chain leaves the bar to its hook.
@@ -19,7 +23,7 @@ pub type Droop { side: Side, beads: List<Bead> }
   claim @beads.size == segments + 1
 
 pub fn Droop.new(swing: Swing, side: Side) -> Droop {
-  (top, hook) = (top_of(swing.chains, side), swing.seat.hook(side))
+  (top, hook) = (frame.coil_point(side, draped_angle(swing, side)), swing.seat.hook(side))
   beads = List.filled_by(segments + 1, i => Bead {
     at: top.mix(hook, share(i)),
     before: top.mix(hook, share(i)),
@@ -28,12 +32,29 @@ pub fn Droop.new(swing: Swing, side: Side) -> Droop {
   Droop { side, beads }
 }
 
+// How far round the bar a chain lies, counting what lies there loosely. A hook that's raised beyond
+// the end can't lift a slack loop off the bar, so that stays draped over it as it is at rest.
+pub fn draped_angle(swing: Swing, side: Side) -> F64 {
+  (angle, hook) = (coil_angle(swing.chains, side), swing.seat.hook(side))
+  past_end = hook.x - frame.bar_end
+  depth = min(past_end, past_end / 2.0 - (hook.y - frame.bar_height))
+  lifted = F64(swing.chains.winding(side).turns.abs()) * tau - pi / 2.0 - angle.abs()
+  if depth <= 0.0 or lifted <= 0.0 { return angle }
+
+  // What's laid on the bar can also take the chain as much further from its hook.
+  spare = max(swing.slack(side), 0.0) / 2.0 / frame.coil_radius
+  angle + angle.sign() * min(lifted * min(depth / draping_depth, 1.0), spare)
+}
+
 fn share(index: Int) -> F64 { F64(index) / F64(segments) }
 
 pub fn Droop.step(edit self, swing: Swing) {
-  (top, hook) = (top_of(swing.chains, @side), swing.seat.hook(@side))
+  angle = draped_angle(swing, @side)
+  (top, hook) = (frame.coil_point(@side, angle), swing.seat.hook(@side))
   distance = (hook - top).length()
-  length = distance + max(swing.slack(@side) - tautness, 0.0)
+  draped = (angle - coil_angle(swing.chains, @side)).abs() * frame.coil_radius
+  straight_length = (hook - top_of(swing.chains, @side)).length()
+  length = max(straight_length + max(swing.slack(@side) - tautness, 0.0) - draped, distance)
   for edit bead in @beads { bead.fall() }
   @pull_together(length / F64(segments))
 

@@ -1,8 +1,9 @@
 // Where each link of a chain is: round the bar, through the braid, and down to the hook.
 import math { pi, tau }
+import ../physics/droop { draped_angle }
 import ../physics/frame { Vector, radians }
 import ../physics/playground { Playground }
-import ../physics/rigging { Rigging, braid_radius, coil_angle, top_of }
+import ../physics/rigging { Rigging, braid_radius }
 import ../rules/chains { Side }
 
 pub const link_count = 32
@@ -19,14 +20,14 @@ pub fn path(playground: Playground, side: Side) -> List<Vector> {
 }
 
 fn coil(playground: Playground, side: Side) -> List<Vector> {
-  angle = coil_angle(playground.swing.chains, side)
+  angle = draped_angle(playground.swing, side)
   count = (angle.abs() * 4.0).ceil().to_int_clamped(0, 1000)
   List.filled_by(count, i => frame.coil_point(side, angle * F64(i) / F64(count)))
 }
 
 fn hanging_part(playground: Playground, side: Side) -> List<Vector> {
   swing = playground.swing
-  (top, hook) = (top_of(swing.chains, side), swing.seat.hook(side))
+  (top, hook) = (frame.coil_point(side, draped_angle(swing, side)), swing.seat.hook(side))
   braid = Braid(swing.rigging(), radians(swing.chains.twist.angle()), side)
 
   // Chains that are wound together droop together, as far as the tighter one lets them.

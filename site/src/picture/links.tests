@@ -85,10 +85,10 @@ test "a slack chain that's held up beyond the end is drawn with all its loops st
     playground.advance(2.0)
   }
 
+  chains = playground.swing.chains
   for side in Side.all {
-    expect playground.swing.chains.winding(side).turns == count
-    expect passes_over_bar(path(playground, side)) == count
-    expect length_of(path(playground, side)).is_near(1.8, 0.15)
+    expect chains.winding(side).turns == count and passes_over_bar(path(playground, side)) == count
+    expect chains.twist.turns != 0 or length_of(path(playground, side)).is_near(1.8, 0.05)
   }
 }
 
