@@ -9,20 +9,6 @@ in Chromium.
     stet test           # the page tests need Chromium
     stet prove
 
-## Open questions for the owner
-
-1. **What should a wrapped chain do beyond the bar's free end?** The spec says that a count changes
-   only when its chain really passes over the bar. Here a wrapped chain follows its hook round the
-   bar's axis, even a meter beyond the end. So Hurl, and then Shift-dragging the seat out to the right
-   at the bar's height, can take both wraps off while the seat's middle never gets above the bar, and
-   small circles out there add wraps. The drawn coil agrees with the count. The alternatives are that
-   such a chain keeps its count until it's back alongside the bar, or that its loops slip off the end.
-   Either would change what Unwind and the throw buttons do on a lopsided swing.
-2. **Should the bar catch an unwrapped chain that lies along it?** A chain misses if it's past the end
-   by 35 cm out from the axis, or at its hook if that's nearer. So the left chain goes uncounted when
-   its hook passes close to the bar and only just beyond its end, though nearly all of it was above
-   the bar.
-
 ## How to play
 
 Catch the seat with a mouse or a finger. What happens next depends on the grip:
@@ -41,6 +27,19 @@ closed loop, and one chain could never stay wrapped alone. Here a seat that lean
 as it goes over takes its right chain round the end, and only the left one wraps. Chains that are
 twisted together follow their braid, so that has to lean clear of the end too.
 
+### Beyond the free end
+
+A loop never slips off the end. Out there, a wrapped chain holds its hook back from any pass that's
+too low, as if a thin wall stood on the line of the bar. The hook stays on the side that it rose on,
+so the seat tips, lags behind the pointer or glances off, and small circles get nowhere. Bring it
+down, or lift it high enough to go over, and it follows freely again. The wall never lifts the seat.
+It's the hooks that count, though, and they're 15 cm from the plank. Hauling on three or four wraps
+can tip the seat until one is high enough.
+
+The wrapped length goes on following the hook, so one wrap shows anything from 9 to 45 cm, as it does
+alongside the bar. A slack loop stays draped over the bar, and what lies there loosely is counted as
+hanging. Pulled taut, it lies along the bar.
+
 ### The throw buttons
 
 Each one draws the seat back, steadies it, turns it straight unless it's wound up by more than a turn
@@ -55,10 +54,10 @@ and a half, and throws it from below the bar.
 - A chain with five wraps has run out, so a hurl that would give it a sixth is only a weak throw,
   and changes neither count. A hurl the other way works as usual.
 
-That holds once the last throw has come down, whether the seat is at rest or still swinging. There's
-no promise of where it goes while either chain shows any twisted length, or where the two counts
-differ by more than two. It's still thrown, though: a seat that can't be straightened in four seconds
-is thrown as it is.
+That holds once the last throw has come down, whether the seat is at rest or still swinging. A seat
+that's lying on the bar hasn't come down. There's no promise of where it goes while either chain
+shows any twisted length, even if the twist is wedged, or where the two counts differ by more than
+two. It's still thrown, though: a seat that can't be straightened in four seconds is thrown as it is.
 
 ## The rules that it keeps
 
@@ -68,6 +67,12 @@ is thrown as it is.
 2. Wrapping and twisting use up hanging length, and unwinding gives all of it back. A chain is
    180 cm long. Each turn round the bar takes 36 cm, once the chain is above level. Each turn of
    twist takes 7 cm, once the chains have crossed.
+3. Once a wrapped chain's hook is past the free end, the chain goes over only if the hook crosses at
+   least half as far above the axis as it is past the end: 30 cm up, at 60 cm out. Any lower, it
+   keeps its count. That's so for every grip and button, and in free flight.
+4. A chain with no wraps misses the bar if it's past the end by 35 cm out from the axis, or at its
+   hook if that's nearer. So the left chain goes uncounted when its hook passes close to the bar and
+   only just beyond the end. A twisted chain is judged by its braid, and by its hook being past the end.
 
 ### Proved
 
@@ -98,25 +103,32 @@ is thrown as it is.
 
 ### Checked at every step
 
-No step leaves a hook inside the bar, or more than 1 cm beyond the reach of its hanging length. A
-step that would is refused, and it's proved that nothing skips the check. Its measurements are only
-tested.
+No step leaves a hook inside the bar, or more than 1 cm beyond the reach of its hanging length. Nor
+does one change a wrapped chain's count by a pass that's too low beyond the end. A step that would is
+refused, and it's proved that nothing skips the check. It's also proved that a pass is taken as too
+low if it's low from start to finish, and never if it's high enough, or alongside the bar, from start
+to finish. Judging the passes in between, and the check's measurements, are only tested.
 
 ### Only tested
 
 - Each step of generated blows, hauls, stunts and rough play, against a referee that has its own
-  figures and geometry. It checks every pass over the bar and every miss, that no hook cuts through
-  the bar, each chain's lengths and slack, and that the twist gains or loses a turn only where the chains cross.
+  figures and geometry. It checks every pass over the bar, its height beyond the end and every miss,
+  that no hook cuts through the bar, each chain's lengths and slack, and that the twist gains or loses
+  a turn only where the chains cross.
+- Beyond the end: that a hook that's high enough does go over, that one that isn't is turned aside
+  without freezing, and that a seat with one or two wraps doesn't climb over while it's held a meter
+  or more out, at up to the bar's height.
 - The motion: the pendulum's period, slack throws and crashes, the lift and the back-and-forth of a
   twist, one-chain wraps, and that a free swing doesn't gain noticeable energy.
 - What the throw buttons do. Each is pressed at all 49 pairs of counts within the limits, and on
   seats that swing, spin and tumble at random. Every pass over the bar is checked, and so is that the
   hand has let go before it. Outside the limits, it's checked that the seat flies off.
-- That Unwind gives back all of the length after random stunts, hard flicks and hauling of twisted
-  chains, from seats that once wedged or froze, and from every pair of counts from −4 to +4 that are
-  up to seven apart.
+- That Unwind gives back all of the length after random stunts, hard flicks, play beyond the end and
+  hauling of twisted chains, from seats that once wedged or froze, and from every pair of counts from
+  −4 to +4 that are up to seven apart.
 - That an untwisted chain that has settled is drawn going round the bar as often as the figures say,
-  and twisted ones round each other, and that a chain that misses the bar is drawn clear of its end.
+  and twisted ones round each other, that a chain that misses the bar is drawn clear of its end, and
+  that a slack one that's held up beyond the end is drawn with all its loops on the bar.
 - That a flick sends the seat on as the hand was moving it.
 - The page: its figures, the seat's place on the canvas, the sign, the keys, touch, interrupted
   gestures and a phone's layout. Which noises are made is tested, but not how they sound.
@@ -135,9 +147,10 @@ an instant, when the seat cartwheels or swings out in line with the bar.
 
 A hard throw by hand can jam a seat that's wound right up to the bar, and it then stays there until a
 button or the pointer takes hold of it. Under four wraps, most of a turn of twist can wedge too. A
-hurl the other way frees that, and so does Unwind, which freed the seat after each of about 50,000
-sessions of rough random play. It can't free counts of +4 and −4, which are eight apart, though no
-play has been found that leads there. Start over always works.
+hurl the other way frees that, and so does Unwind, which freed the seat after each of about 40,000
+sessions of rough random play. It can't free counts that are eight or more apart, such as +4 and −4.
+A player can get there on purpose, by leading the seat round the free end again and again so that one
+chain goes over without the other. Start over always works.
 
 A hard throw can also leave the seat lying on the bar, with a hook above it, so that it never comes
 down. A throw button usually lifts it off first, but may take a chain over the bar in doing so.
