@@ -32,9 +32,7 @@ twisted together follow their braid, so that has to lean clear of the end too.
 A loop never slips off the end. Out there, a wrapped chain holds its hook back from any pass that's
 too low, as if a thin wall stood on the line of the bar. The hook stays on the side that it rose on,
 so the seat tips, lags behind the pointer or glances off, and small circles get nowhere. Bring it
-down, or lift it high enough to go over, and it follows freely again. The wall never lifts the seat.
-It's the hooks that count, though, and they're 15 cm from the plank. Hauling on three or four wraps
-can tip the seat until one is high enough.
+down, or lift it high enough to go over, and it follows freely again. The wall never pushes upward.
 
 The wrapped length goes on following the hook, so one wrap shows anything from 9 to 45 cm, as it does
 alongside the bar. A slack loop stays draped over the bar, and what lies there loosely is counted as
@@ -139,6 +137,10 @@ The chains are weightless, and touch only the bar and each other's braid, so a s
 to pass through the seat or the other chain. A slack loop that's thrown over the bar without its hook
 drops through the bar. A twist that's wedged right against the bar can be drawn on the wrong side of
 it, so that a chain seems to have one wrap more or less than it has.
+
+Beyond the end it's the hooks' height that counts, and not the plank's. A seat that's held within a
+hook's reach of that height, or against the end of the bar, or hauled hard on three or four wraps, can
+tip until a hook is high enough. It may then go over after the hand has stopped.
 
 A seat that has overshot its chains is reeled in at once, which in rough play has been by up to 20 cm.
 
