@@ -57,6 +57,45 @@ that's lying on the bar hasn't come down. There's no promise of where it goes wh
 shows any twisted length, even if the twist is wedged, or where the two counts differ by more than
 two. It's still thrown, though: a seat that can't be straightened in four seconds is thrown as it is.
 
+### The report
+
+A *throw* begins when the pointer, or any stunt button but Unwind, lets go of the seat. It ends when
+the pointer or a button next takes hold. Its report fills in as it flies, and stays until the next
+throw or Start over. It gives the seat's speed at release, the highest that its middle got above or
+below the bar's axis, the change in each count, and the fastest spin.
+
+Simply dropping the seat is a throw, and so is a touch that's interrupted. Push and Shove crooked take
+hold and let go in one instant. A button that takes the seat out of your hand isn't a throw of yours.
+
+### The dares
+
+A throw can earn dares only if both hooks were below the bar at release. It's judged whenever both are
+below the bar, by its figures as the report rounds them, and may earn several. A *low start* is a
+release with no wraps, and the seat's middle under 1 m above the ground.
+
+1. **Over:** both counts go up.
+2. **Backward:** both counts go down.
+3. **Twice round:** both go up by two or more, or both go down by two or more.
+4. **Lopsided:** one count changes, and the other doesn't.
+5. **Put it back:** from two or more wraps on each chain, either way round, to 0 and 0.
+6. **So close:** from a low start, it rises 100 cm or more above the bar, and comes down with neither
+   count changed.
+7. **Just enough:** from a low start at under 10.0 m/s, both counts change.
+8. **Dizzy:** let go with the Twist grip, it spins at 160 rpm or more. The grip is the one that caught it.
+
+The last three each show the best of the throws that did them: the highest, the gentlest and the
+fastest. A new dare or best is announced under the report, once for each throw. The announcement has no
+figure, since a spin is still rising when it passes the old best.
+
+Pressing any stunt button or its key, even Unwind, makes the swing *helped*, and a helped swing's
+throws earn nothing. It stays helped until Unwind has finished freeing it, or until Start over. An
+Unwind that's interrupted, or that gives up, hasn't finished.
+
+Dares and bests are kept in the browser, through Start over and a reload, and are shared by its tabs.
+Only **Forget my dares** takes any away. It asks first, and a throw from before it earns nothing more,
+in any tab. If the browser can't save, the page says so, and keeps them until it's closed. If what's
+saved can't be read, it starts with none done.
+
 ## The rules that it keeps
 
 1. Each chain has an exact signed count of its wraps, which changes only when its hook passes over
