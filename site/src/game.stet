@@ -90,7 +90,8 @@ pub fn drop_seat() {
 pub fn perform(stunt: Stunt) {
   claim is_unmoved(old @playground.swing, @playground.swing)
 
-  drop_seat()
+  // The button takes the seat straight out of the pointer's hand, so that isn't a throw.
+  @grab = none
   @playground.perform(stunt)
   @has_played = true
 }

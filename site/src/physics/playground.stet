@@ -1,6 +1,7 @@
 // Everything that moves, advanced by the clock in steps of one size, whatever the screen's rate.
 import ../rules/chains { Side }
 import ./droop { Droop }
+import ./flight { Flight }
 import ./frame { Vector }
 import ./hand { Hand }
 import ./stunts { Performance, Stunt, is_throw }
@@ -10,10 +11,17 @@ pub type Playground {
   pub readonly swing: Swing,
   pub readonly hand: Hand? = none,
   pub readonly performance: Performance? = none,
+  // The latest throw. It's followed at each step, so that no frame rate can miss a part of it.
+  pub readonly flight: Flight? = none,
   droops: [Droop; 2],
   unspent_seconds: F64 = 0.0,
 }
   claim @swing.is_possible()
+
+  // A throw goes on only while nothing holds the seat, and its report keeps up with the counts.
+  claim if @flight is some(thrown) and not thrown.has_ended {
+    @hand is none and @performance is none and thrown.is_up_to_date(@swing)
+  }
 
   // Only the passing of time moves the seat or changes a count.
   claim every method except [advance, step] { is_unmoved(old @swing, @swing) }
@@ -29,6 +37,7 @@ pub fn Playground.droop(self, side: Side) -> read Droop { @droops[Int(side)] }
 
 // There's one hand, so taking hold of the seat ends any stunt, and so does starting another.
 pub fn Playground.hold(edit self, with_hand: Hand) {
+  if edit @flight is some(thrown) { thrown.end() }
   @performance = none
   @hand = with_hand
 }
@@ -36,13 +45,15 @@ pub fn Playground.hold(edit self, with_hand: Hand) {
 pub fn Playground.perform(edit self, stunt: Stunt) {
   claim @performance is some(begun) and begun.stunt == stunt and begun.seconds == 0.0
 
+  if edit @flight is some(thrown) { thrown.end() }
   @performance = Performance(stunt, @swing)
 }
 
-// Without a velocity, the seat keeps the one that it has.
+// The pointer lets go. Without a velocity, the seat keeps the one that it has.
 pub fn Playground.let_go(edit self, velocity: Vector?) {
-  @hand = none
+  held = @hand.take()
   if velocity is some(thrown) { hand.throw(edit @swing, thrown) }
+  if held is not none and @performance is none { @flight = Flight(@swing) }
 }
 
 // Returns the hardest impacts in that time.
@@ -109,11 +120,15 @@ fn Playground.step(edit self) -> Impacts {
 
   if edit @performance is some(performance) {
     @hand = performance.step(edit @swing)
-    if @hand is none { @performance = none }
+    if @hand is none {
+      if performance.stunt != :unwind { @flight = Flight(@swing) }
+      @performance = none
+    }
   }
 
   if @hand is some(holding) { holding.act(edit @swing) }
   impacts = @swing.step(is_held: @hand is not none)
+  if edit @flight is some(thrown) { thrown.follow(@swing) }
   for edit droop in @droops { droop.step(@swing) }
   impacts
 }

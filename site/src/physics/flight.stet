@@ -1,0 +1,58 @@
+// One throw, from when the seat is let go until it's next taken hold of.
+import math { tau }
+import ../rules/report { Counts, Release, Report }
+import ./frame
+import ./swing { Swing }
+
+pub type Flight {
+  pub readonly release: Release,
+  pub readonly report: Report,
+  pub readonly has_ended: Bool = false,
+}
+
+// The swing is as it was left by the hand.
+pub fn Flight.new(swing: Swing) -> Flight {
+  claim not result.has_ended and result.is_up_to_date(swing)
+  claim result.release.counts == counts_of(swing)
+
+  Flight {
+    release: Release { counts: counts_of(swing) },
+    report: Report {
+      speed: rounded(swing.seat.velocity.length() * 10.0),
+      highest: height_of(swing),
+      changes: Counts { left: 0, right: 0 },
+      fastest_spin: spin_of(swing),
+    },
+  }
+}
+
+// Whether the report's changes are just what the counts have done since the release.
+pub spec fn Flight.is_up_to_date(self, swing: Swing) -> Bool {
+  @release.counts.left + @report.changes.left == swing.chains.left.turns
+    and @release.counts.right + @report.changes.right == swing.chains.right.turns
+}
+
+// Takes in the swing as it is after a step.
+pub fn Flight.follow(edit self, swing: Swing) {
+  claim @release == old @release and @report.speed == old @report.speed
+  claim @has_ended == old @has_ended
+  claim if @has_ended { identical(self, old self) } else { @is_up_to_date(swing) }
+
+  if @has_ended { return }
+  (from, to) = (@release.counts, counts_of(swing))
+  @report.changes = Counts { left: to.left - from.left, right: to.right - from.right }
+  @report.highest = max(@report.highest, height_of(swing))
+  @report.fastest_spin = max(@report.fastest_spin, spin_of(swing))
+}
+
+pub fn Flight.end(edit self) { @has_ended = true }
+
+fn counts_of(swing: Swing) -> Counts {
+  Counts { left: swing.chains.left.turns, right: swing.chains.right.turns }
+}
+
+fn height_of(swing: Swing) -> Int { rounded((swing.seat.position.y - frame.bar_height) * 100.0) }
+
+fn spin_of(swing: Swing) -> Int { rounded(swing.twist_speed().abs() * 60.0 / tau) }
+
+fn rounded(figure: F64) -> Int { figure.round().to_int() else panic("a figure isn't finite") }

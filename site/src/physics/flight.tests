@@ -1,0 +1,116 @@
+import vectors { vec3 }
+import ./playground { Playground, play }
+import ./stunts { Stunt }
+import ./swing { wraps }
+
+// Catches the seat where it is, and throws it level. Forward is positive.
+pub fn throw_level(edit playground: Playground, speed: F64) {
+  playground.hold(:carrying(playground.swing.seat.position))
+  playground.let_go(frame.forward * speed)
+}
+
+pub fn after_throw(speed: F64) -> Playground {
+  var playground = Playground()
+  throw_level(edit playground, speed)
+  playground.advance(6.0)
+  playground
+}
+
+// Winds the seat to this many turns with the Twist grip, holds it still and lets go.
+pub fn twist_and_let_go(edit playground: Playground, turns: F64) {
+  playground.hold(:winding(turns * tau))
+  playground.advance(7.0)
+  playground.let_go(none)
+}
+
+// Carries the seat round the bar, between two angles forward from straight down.
+pub fn carry(edit playground: Playground, from: Int, to: Int) {
+  for degrees in from..=to by 5 {
+    playground.hold(:carrying(frame.around_bar(0.0, F64(degrees).to_radians(), 1.2)))
+    playground.advance(0.05)
+  }
+
+  playground.advance(0.5)
+}
+
+pub fn flight_of(playground: Playground) -> Flight { playground.flight else panic("no throw") }
+
+pub fn report_of(playground: Playground) -> Report { flight_of(playground).report }
+
+pub fn changes(playground: Playground) -> (Int, Int) {
+  (report_of(playground).changes.left, report_of(playground).changes.right)
+}
+
+test "a throw's speed, height and changes are reported" {
+  (weak, near, back) = (after_throw(6.0), after_throw(9.0), after_throw(-10.96))
+  expect report_of(weak).speed == 60 and report_of(weak).highest == -38 and changes(weak) == (0, 0)
+  expect report_of(near).speed == 90 and report_of(near).highest == 132 and changes(near) == (0, 0)
+  expect report_of(back).speed == 110 and changes(back) == (-1, -1)
+}
+
+test "the speed is the seat's, which is no more than 16 m/s however hard the hand throws" {
+  expect report_of(after_throw(30.0)).speed == 160
+}
+
+test "the fastest spin is reported, whichever way it turns" {
+  (turns, spin) = each((6.0, 143), (10.0, 174), (-10.0, 174))
+  var playground = Playground()
+  twist_and_let_go(edit playground, turns)
+  expect report_of(playground).fastest_spin == 0
+  playground.advance(10.0)
+  expect report_of(playground).fastest_spin == spin
+}
+
+test "there's no report until the seat is let go, and carrying it over isn't in it" {
+  var playground = Playground()
+  carry(edit playground, 0, 360)
+  expect playground.flight is none
+  playground.let_go(none)
+  playground.advance(4.0)
+  expect wraps(playground.swing) == (1, 1) and changes(playground) == (0, 0)
+  expect report_of(playground).highest < -100
+}
+
+test "a report stays as it was once the pointer or Unwind has taken hold" {
+  var playground = after_throw(11.0)
+  report = report_of(playground)
+  if each(false, true) {
+    carry(edit playground, 0, 360)
+  } else {
+    play(edit playground, :unwind, 1.0)
+  }
+
+  expect wraps(playground.swing) != (1, 1) and report_of(playground) == report
+}
+
+// The seat reaches 1.86 m over the bar. A weak throw would rise 1.87 times that, and a hurl 3
+// times.
+test "each button but Unwind begins a throw as it lets go" {
+  (stunt, speed, counts) = each(
+    (Stunt.push, 18, (0, 0)),
+    (Stunt.shove, 23, (0, 0)),
+    (Stunt.wind_up, 0, (0, 0)),
+    (Stunt.toss, 83, (0, 0)),
+    (Stunt.hurl, 105, (1, 1)),
+    (Stunt.hurl_crooked, 105, (1, 0)),
+    (Stunt.hurl_back, 105, (-1, -1)),
+  )
+  var playground = Playground()
+  play(edit playground, stunt, 4.0)
+  expect report_of(playground).speed == speed and changes(playground) == counts
+}
+
+test "a push ends the throw that's in the air, and begins another" {
+  var playground = after_throw(11.0)
+  play(edit playground, :push, 1.0)
+  expect wraps(playground.swing) == (1, 1) and changes(playground) == (0, 0)
+}
+
+test "a button that takes the seat from the pointer leaves the last report until it throws" {
+  var playground = after_throw(6.0)
+  report = report_of(playground)
+  playground.hold(:carrying(vec3(0.0, 1.0, 0.0)))
+  playground.perform(:hurl)
+  playground.advance(0.5)
+  expect report_of(playground) == report
+}
