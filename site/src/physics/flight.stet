@@ -11,12 +11,12 @@ pub type Flight {
 }
 
 // The swing is as it was left by the hand.
-pub fn Flight.new(swing: Swing) -> Flight {
+pub fn Flight.new(swing: Swing, is_helped: Bool) -> Flight {
   claim not result.has_ended and result.is_up_to_date(swing)
-  claim result.release.counts == counts_of(swing)
+  claim result.release.counts == counts_of(swing) and result.release.is_helped == is_helped
 
   Flight {
-    release: Release { counts: counts_of(swing) },
+    release: Release { counts: counts_of(swing), is_helped },
     report: Report {
       speed: rounded(swing.seat.velocity.length() * 10.0),
       highest: height_of(swing),

@@ -1,6 +1,6 @@
 import vectors { vec3 }
 import ./playground { Playground, play }
-import ./stunts { Stunt }
+import ./stunts { Stunt, hung_with }
 import ./swing { wraps }
 
 // Catches the seat where it is, and throws it level. Forward is positive.
@@ -113,4 +113,40 @@ test "a button that takes the seat from the pointer leaves the last report until
   playground.perform(:hurl)
   playground.advance(0.5)
   expect report_of(playground) == report
+}
+
+test "any button makes the swing helped from the moment that it's pressed" {
+  var playground = after_throw(6.0)
+  expect not playground.is_helped
+  playground.perform(Stunt.all[each(0..8)])
+  expect playground.is_helped and not flight_of(playground).release.is_helped
+}
+
+test "a swing stays helped, though it's thrown back by hand, until Unwind has finished" {
+  var playground = Playground()
+  play(edit playground, :hurl, 60.0)
+  expect flight_of(playground).release.is_helped
+  throw_level(edit playground, -11.0)
+  playground.advance(6.0)
+  expect wraps(playground.swing) == (0, 0)
+  expect playground.is_helped and flight_of(playground).release.is_helped
+  play(edit playground, :unwind, 0.0)
+  expect not playground.is_helped and flight_of(playground).release.is_helped
+  throw_level(edit playground, 11.0)
+  expect not flight_of(playground).release.is_helped
+}
+
+test "an Unwind that's interrupted leaves the swing helped, though its counts are back at 0" {
+  var playground = after_throw(11.0)
+  playground.perform(:unwind)
+  while wraps(playground.swing) != (0, 0) { playground.advance(0.01) }
+  throw_level(edit playground, 0.0)
+  playground.advance(30.0)
+  expect playground.is_helped and flight_of(playground).release.is_helped
+}
+
+test "an Unwind that gives up leaves the swing helped" {
+  var playground = Playground(swing: hung_with(4, -4))
+  play(edit playground, :unwind, 0.0)
+  expect wraps(playground.swing) != (0, 0) and playground.is_helped
 }

@@ -13,6 +13,8 @@ pub type Playground {
   pub readonly performance: Performance? = none,
   // The latest throw. It's followed at each step, so that no frame rate can miss a part of it.
   pub readonly flight: Flight? = none,
+  // Whether a stunt's button has been pressed since Unwind last finished.
+  pub readonly is_helped: Bool = false,
   droops: [Droop; 2],
   unspent_seconds: F64 = 0.0,
 }
@@ -22,6 +24,13 @@ pub type Playground {
   claim if @flight is some(thrown) and not thrown.has_ended {
     @hand is none and @performance is none and thrown.is_up_to_date(@swing)
   }
+
+  // Whatever a button is doing is help, and so is any throw that follows from it.
+  claim if @performance is not none { @is_helped }
+  claim if @flight is some(thrown) and not thrown.has_ended {
+    thrown.release.is_helped == @is_helped
+  }
+  claim every method except [advance, step, perform] { @is_helped == old @is_helped }
 
   // Only the passing of time moves the seat or changes a count.
   claim every method except [advance, step] { is_unmoved(old @swing, @swing) }
@@ -47,13 +56,14 @@ pub fn Playground.perform(edit self, stunt: Stunt) {
 
   if edit @flight is some(thrown) { thrown.end() }
   @performance = Performance(stunt, @swing)
+  @is_helped = true
 }
 
 // The pointer lets go. Without a velocity, the seat keeps the one that it has.
 pub fn Playground.let_go(edit self, velocity: Vector?) {
   held = @hand.take()
   if velocity is some(thrown) { hand.throw(edit @swing, thrown) }
-  if held is not none and @performance is none { @flight = Flight(@swing) }
+  if held is not none and @performance is none { @flight = Flight(@swing, @is_helped) }
 }
 
 // Returns the hardest impacts in that time.
@@ -118,10 +128,21 @@ fn Playground.step(edit self) -> Impacts {
     }
   }
 
+  // Help wears off just when Unwind finishes in time, and every wrap and twist is then out.
+  spec is_unwinding_in_time =
+    old @performance is some(was) and was.stunt == :unwind and was.seconds + step_seconds <= 25.0
+  claim @is_helped == (old @is_helped and not (is_unwinding_in_time and @performance is none))
+  claim if old @is_helped and not @is_helped { (old @swing).chains.is_unwound() }
+
   if edit @performance is some(performance) {
     @hand = performance.step(edit @swing)
     if @hand is none {
-      if performance.stunt != :unwind { @flight = Flight(@swing) }
+      if performance.stunt != :unwind {
+        @flight = Flight(@swing, @is_helped)
+      } else if not performance.is_out_of_patience() {
+        @is_helped = false
+      }
+
       @performance = none
     }
   }

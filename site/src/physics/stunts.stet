@@ -161,8 +161,10 @@ fn Throw.rise(self, swing: Swing) -> F64 {
   3.0 * reach + (if left.abs() == right.abs() { 0.0 } else { 0.75 })
 }
 
+pub fn Performance.is_out_of_patience(self) -> Bool { @seconds > patience_seconds }
+
 fn Performance.unwind(self, swing: Swing) -> Hand? {
-  if @seconds > patience_seconds { return none }
+  if @is_out_of_patience() { return none }
 
   // A twist keeps the right chain from the end of the bar, so it comes out first. One that's wedged
   // against the bar needs more room, so it takes turns with carrying both chains back.

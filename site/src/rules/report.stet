@@ -4,7 +4,7 @@
 pub data Counts { left: Int, right: Int }
 
 // How a throw began.
-pub data Release { counts: Counts }
+pub data Release { counts: Counts, is_helped: Bool }
 
 // The speed is in tenths of a meter a second, the height in centimeters above the bar's axis, and
 // the spin in turns a minute.
