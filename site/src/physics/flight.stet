@@ -1,5 +1,6 @@
 // One throw, from when the seat is let go until it's next taken hold of.
 import math { tau }
+import ../rules/dares { Dare, Feats, is_judged }
 import ../rules/report { Counts, Release, Report }
 import ./frame
 import ./swing { Swing }
@@ -7,16 +8,29 @@ import ./swing { Swing }
 pub type Flight {
   pub readonly release: Release,
   pub readonly report: Report,
+  pub readonly earned: Feats = Feats(),
   pub readonly has_ended: Bool = false,
 }
+  // A throw that was helped, or let go with a hook above the bar, never earns anything.
+  claim if @release.is_helped or not @release.is_down {
+    every dare: Dare { @earned.best(dare) is none }
+  }
 
 // The swing is as it was left by the hand.
-pub fn Flight.new(swing: Swing, is_helped: Bool) -> Flight {
+pub fn Flight.new(swing: Swing, is_helped: Bool, is_by_twist_grip: Bool = false) -> Flight {
   claim not result.has_ended and result.is_up_to_date(swing)
   claim result.release.counts == counts_of(swing) and result.release.is_helped == is_helped
+  claim result.release.is_down == is_down(swing)
+  claim every dare: Dare { result.earned.best(dare) is none }
 
   Flight {
-    release: Release { counts: counts_of(swing), is_helped },
+    release: Release {
+      counts: counts_of(swing),
+      is_helped,
+      is_down: is_down(swing),
+      is_near_ground: swing.seat.position.y < 1.0,
+      is_by_twist_grip,
+    },
     report: Report {
       speed: rounded(swing.seat.velocity.length() * 10.0),
       highest: height_of(swing),
@@ -38,17 +52,29 @@ pub fn Flight.follow(edit self, swing: Swing) {
   claim @has_ended == old @has_ended
   claim if @has_ended { identical(self, old self) } else { @is_up_to_date(swing) }
 
+  // It's judged by its report whenever both hooks are below the bar, and at no other time.
+  claim if not @has_ended and is_down(swing) {
+    every dare: Dare { is_judged(dare, old @earned, @earned, @release, @report) }
+  } else {
+    identical(@earned, old @earned)
+  }
+
   if @has_ended { return }
   (from, to) = (@release.counts, counts_of(swing))
   @report.changes = Counts { left: to.left - from.left, right: to.right - from.right }
   @report.highest = max(@report.highest, height_of(swing))
   @report.fastest_spin = max(@report.fastest_spin, spin_of(swing))
+  if is_down(swing) { @earned.judge(@release, @report) }
 }
 
 pub fn Flight.end(edit self) { @has_ended = true }
 
 fn counts_of(swing: Swing) -> Counts {
   Counts { left: swing.chains.left.turns, right: swing.chains.right.turns }
+}
+
+fn is_down(swing: Swing) -> Bool {
+  swing.chains.left.place.above < 0 and swing.chains.right.place.above < 0
 }
 
 fn height_of(swing: Swing) -> Int { rounded((swing.seat.position.y - frame.bar_height) * 100.0) }

@@ -150,3 +150,107 @@ test "an Unwind that gives up leaves the swing helped" {
   play(edit playground, :unwind, 0.0)
   expect wraps(playground.swing) != (0, 0) and playground.is_helped
 }
+
+pub fn earned(playground: Playground) -> List<Dare> { flight_of(playground).earned.done() }
+
+expect earned(after_throw(6.0)) == []
+expect earned(after_throw(9.6)) == [:over, :just_enough]
+expect earned(after_throw(11.0)) == [:over]
+
+// The report rounds these to 9.9 and 10.0.
+expect earned(after_throw(9.94)) == [:over, :just_enough]
+expect earned(after_throw(9.96)) == [:over]
+
+test "So close is earned only once the seat has come down, and not if it's caught first" {
+  var playground = Playground()
+  throw_level(edit playground, 9.0)
+  playground.advance(0.9)
+  expect report_of(playground).highest == 132 and earned(playground) == []
+  is_caught = each(false, true)
+  if is_caught { playground.hold(:carrying(Swing {}.seat.position)) }
+  playground.advance(3.0)
+  expect earned(playground) == (if is_caught { [] } else { [Dare.so_close] })
+}
+
+test "twice round and back again is four dares" {
+  var playground = after_throw(13.5)
+  expect changes(playground) == (2, 2) and earned(playground) == [:over, :twice_round]
+  playground.advance(90.0)
+  throw_level(edit playground, -14.0)
+  playground.advance(6.0)
+  expect changes(playground) == (-2, -2)
+  expect earned(playground) == [:backward, :twice_round, :put_back]
+}
+
+test "a throw from the left takes one chain over, and is Lopsided" {
+  var playground = Playground()
+  playground.hold(:carrying(vec3(-0.5, 0.62, 0.0)))
+  playground.advance(3.0)
+  playground.let_go(frame.forward * 11.0)
+  playground.advance(6.0)
+  expect changes(playground) == (1, 0) and earned(playground) == [:lopsided]
+}
+
+test "a helped swing earns nothing, and earns again once Unwind has finished" {
+  var playground = Playground()
+  play(edit playground, :hurl, 60.0)
+  expect changes(playground) == (1, 1) and earned(playground) == []
+  throw_level(edit playground, -11.0)
+  playground.advance(6.0)
+  expect changes(playground) == (-1, -1) and earned(playground) == []
+  play(edit playground, :unwind, 0.0)
+  throw_level(edit playground, 11.0)
+  playground.advance(6.0)
+  expect earned(playground) == [:over]
+}
+
+test "ten turns are Dizzy, but not six, and not if Wind up did the first six" {
+  (turns, is_wound_up, best) =
+    each<(F64, Bool, Int?)>((6.0, false, none), (10.0, false, some(174)), (10.0, true, none))
+  var playground = Playground()
+  if is_wound_up { play(edit playground, :wind_up, 0.0) }
+  twist_and_let_go(edit playground, turns)
+  playground.advance(10.0)
+  expect report_of(playground).fastest_spin == (if turns == 6.0 { 143 } else { 174 })
+  expect flight_of(playground).earned.best(:dizzy) == best
+  expect earned(playground).all(dare => dare == :dizzy)
+}
+
+test "a twisted seat that's let go with another grip isn't Dizzy" {
+  var playground = Playground()
+  twist_and_let_go(edit playground, 10.0)
+  throw_level(edit playground, 0.0)
+  playground.advance(10.0)
+  expect report_of(playground).fastest_spin >= 160 and earned(playground) == []
+}
+
+test "carrying the seat over earns nothing, and nor does flicking it on from above the bar" {
+  (degrees, velocity, counts) = each<(Int, frame.Vector?, (Int, Int))>(
+    (360, none, (0, 0)),
+    (165, some(frame.forward * -4.0), (1, 1)),
+  )
+  var playground = Playground()
+  carry(edit playground, 0, degrees)
+  playground.let_go(velocity)
+  playground.advance(6.0)
+  expect wraps(playground.swing) == (1, 1) and changes(playground) == counts
+  expect earned(playground) == []
+}
+
+test "a throw gets the same report and dares at any frame rate" (speed: i8, is_twisted: Bool) {
+  var start = Playground()
+  if is_twisted {
+    twist_and_let_go(edit start, F64(speed) / 12.0)
+  } else {
+    throw_level(edit start, F64(speed) / 8.0)
+  }
+
+  start.advance(0.001)
+  flights = [1, 10, 144].map(rate => {
+    var playground = copy start
+    for _ in 0..3 * rate { playground.advance(1.0 / F64(rate)) }
+    flight_of(playground)
+  })
+
+  expect flights[0] == flights[1] and flights[1] == flights[2]
+}

@@ -63,7 +63,9 @@ pub fn Playground.perform(edit self, stunt: Stunt) {
 pub fn Playground.let_go(edit self, velocity: Vector?) {
   held = @hand.take()
   if velocity is some(thrown) { hand.throw(edit @swing, thrown) }
-  if held is not none and @performance is none { @flight = Flight(@swing, @is_helped) }
+  if held is some(grip) and @performance is none {
+    @flight = Flight(@swing, @is_helped, is_by_twist_grip: grip is :winding(_))
+  }
 }
 
 // Returns the hardest impacts in that time.
