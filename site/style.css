@@ -12,7 +12,7 @@
 main {
   position: relative;
   display: grid;
-  grid-template: minmax(0, 1fr) auto / minmax(0, 1fr);
+  grid-template: "stage stage" minmax(0, 1fr) "controls report" auto / minmax(0, 1fr) 23rem;
   height: 100dvh;
   color: var(--ink);
   background: var(--paper);
@@ -32,7 +32,10 @@ main > header {
 h1 { margin: 0; font-size: 1.15rem; font-weight: 800; line-height: 1.1 }
 header p { margin: 0.25rem 0 0; color: #a83322; font-size: 1rem; font-weight: 600 }
 
-.stage { position: relative; overflow: hidden; touch-action: none; user-select: none }
+.report { grid-area: report; border-top: 3px solid var(--ink) }
+.controls { grid-area: controls; border-top: 3px solid var(--ink) }
+
+.stage { grid-area: stage; position: relative; overflow: hidden; touch-action: none; user-select: none }
 .stage canvas { position: absolute; inset: 0; width: 100%; height: 100% }
 .stage.hovering { cursor: grab }
 .stage.holding { cursor: grabbing }
@@ -53,24 +56,32 @@ header p { margin: 0.25rem 0 0; color: #a83322; font-size: 1rem; font-weight: 60
 }
 
 aside {
+  grid-area: stage;
   position: absolute;
   inset: 1rem 1rem auto auto;
   display: grid;
   gap: 0.75rem;
   grid-auto-rows: max-content;
   width: 18.5rem;
-  max-height: calc(100% - 8rem);
+  max-height: calc(100% - 2rem);
   overflow-y: auto;
 }
 
 /* A narrow or a short window has no room beside the swing, so everything goes under it. */
 @media (max-width: 64rem), (max-height: 36rem) {
-  main { grid-template-rows: max(58svh, 17rem) auto 1fr; height: auto; min-height: 100dvh }
+  main {
+    grid-template: "stage" max(50svh, 17rem) "report" auto "controls" auto "aside" 1fr / minmax(0, 1fr);
+    height: auto;
+    min-height: 100dvh;
+  }
+
+  .controls { border: 0 }
   main > header { inset: 0.5rem auto auto 0.5rem; padding: 0.35rem 0.7rem }
   h1 { font-size: 0.95rem }
   header p { font-size: 0.9rem }
 
   aside {
+    grid-area: aside;
     position: static;
     grid-template-columns: repeat(auto-fit, minmax(17rem, 1fr));
     align-items: start;

@@ -1,6 +1,7 @@
 import ./controls { Controls }
 import ./game
 import ./gauges { Gauges }
+import ./last_throw { LastThrow }
 import ./physics/playground { Playground }
 import ./sign { Sign }
 import ./sound
@@ -24,6 +25,7 @@ view Page() {
       <p role="status">{game.monitor.remark()}</p>
     </header>
     <Stage/>
+    <LastThrow/>
     <Controls/>
     <aside><Gauges/><Sign/></aside>
   </main>

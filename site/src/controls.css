@@ -3,7 +3,6 @@
   gap: 0.6rem;
   justify-content: center;
   padding: 0.75rem 1rem;
-  border-top: 3px solid var(--ink);
 }
 
 .grips, .stunts { display: flex; flex-wrap: wrap; gap: 0.4rem; align-items: center }

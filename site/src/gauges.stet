@@ -4,7 +4,7 @@ import ./game
 import ./rules/chains { Lengths, Side }
 import ./rules/winding { full_turn }
 
-fn signed(count: Int) -> Text {
+pub fn signed(count: Int) -> Text {
   if count > 0 { "+{count}" } else if count < 0 { "−{-count}" } else { "0" }
 }
 

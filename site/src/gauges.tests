@@ -29,7 +29,7 @@ fn drag_round(tab: BrowserTab, from: Int, to: Int) {
 }
 
 // Sweeps the pointer forward from the resting seat at this many meters a second, and lets go.
-fn flick(tab: BrowserTab, speed: F64) {
+pub fn flick(tab: BrowserTab, speed: F64) {
   catch_resting_seat(tab)
   for step in 1..=6 {
     wait(16ms)

@@ -1,0 +1,74 @@
+import test_tabs { BrowserTab, becomes_true, css, wait }
+import ./app { carry_to, catch_resting_seat, open_playground, point_to }
+import ./gauges { flick }
+
+with test_tabs
+
+// The speed, the highest point, the left and right changes, and the fastest spin.
+pub fn figures(tab: BrowserTab) -> List<Text> { tab.texts(css(".report dd")) }
+
+fn fairness(tab: BrowserTab) -> Text { tab.texts(css(".fairness")).join("") }
+
+test "a button's throw is reported as helped, until Unwind has finished and until Start over" {
+  set_time_limit(120s)
+  tab = open_playground()
+  stage = tab.bounding_box(css(".stage"))
+  expect figures(tab) == [] and fairness(tab) == ""
+  tab.click("Hurl")
+  wait(3s)
+  expect figures(tab) == ["10.5 m/s", "182 cm above", "+1", "+1", "2 rpm"]
+  expect fairness(tab).starts_with("The swing is helped") and fairness(tab).contains("Unwind")
+  expect tab.bounding_box(css(".stage")) == stage
+  tab.press("u")
+  expect becomes_true(15s, () => tab.count(css(".running")) == 0)
+  expect figures(tab) == ["10.5 m/s", "182 cm above", "+1", "+1", "2 rpm"]
+  expect fairness(tab).starts_with("That throw was helped")
+  tab.press("p")
+  expect fairness(tab).starts_with("The swing is helped")
+  tab.click("Start over")
+  expect figures(tab) == [] and fairness(tab) == ""
+}
+
+test "the report tells the left chain's change from the right one's" {
+  tab = open_playground()
+  tab.click("Hurl crooked")
+  wait(3s)
+  expect figures(tab)[2..4] == ["+1", "0"]
+}
+
+test "the report gives the fastest spin" {
+  set_time_limit(120s)
+  tab = open_playground()
+  tab.click("Wind up")
+  wait(9s)
+  expect figures(tab)[4] == "143 rpm"
+}
+
+test "a report by hand fills in as the seat flies" {
+  tab = open_playground()
+  flick(tab, -16.0)
+  expect figures(tab)[1].ends_with("cm below") and figures(tab)[2..4] == ["0", "0"]
+  wait(2s)
+  expect figures(tab)[1].ends_with("cm above") and figures(tab)[2..4] == ["−1", "−1"]
+  expect fairness(tab) == ""
+}
+
+test "the page says why a throw from above the bar earns nothing" {
+  tab = open_playground()
+  catch_resting_seat(tab)
+  carry_to(tab, 0.0, 3.2, -1.2)
+  tab.pointer_up()
+  expect fairness(tab).contains("both hooks below the bar")
+}
+
+test "Unwind taking the seat from the pointer isn't a throw, and nor is lifting the pointer then" {
+  tab = open_playground()
+  catch_resting_seat(tab)
+  point_to(tab, 0.0, 1.0, -1.0)
+  wait(300ms)
+  tab.press("u")
+  wait(300ms)
+  tab.pointer_up()
+  wait(300ms)
+  expect figures(tab) == []
+}
