@@ -7,6 +7,7 @@
   --font-heading: ui-rounded, "Avenir Next", "Trebuchet MS", system-ui, sans-serif;
   --ink: #2c2a38;
   --paper: #fff8ea;
+  --done: #27703f;
 }
 
 main {
@@ -67,15 +68,25 @@ aside {
   overflow-y: auto;
 }
 
+/* They stand between the close-up and the tips. */
+.dares {
+  grid-area: stage;
+  position: absolute;
+  inset: auto auto 1.9rem 1rem;
+  width: 20rem;
+  max-height: calc(100% - 22.2rem);
+}
+
 /* A narrow or a short window has no room beside the swing, so everything goes under it. */
 @media (max-width: 64rem), (max-height: 36rem) {
   main {
-    grid-template: "stage" max(50svh, 17rem) "report" auto "controls" auto "aside" 1fr / minmax(0, 1fr);
+    grid-template: "stage" max(50svh, 17rem) "report" auto "controls" auto "dares" auto "aside" 1fr / minmax(0, 1fr);
     height: auto;
     min-height: 100dvh;
   }
 
   .controls { border: 0 }
+  .dares { grid-area: dares; position: static; width: auto; max-height: none; margin: 0 1rem 0.75rem }
   main > header { inset: 0.5rem auto auto 0.5rem; padding: 0.35rem 0.7rem }
   h1 { font-size: 0.95rem }
   header p { font-size: 0.9rem }

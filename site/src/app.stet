@@ -1,4 +1,5 @@
 import ./controls { Controls }
+import ./dare_list { DareList }
 import ./game
 import ./gauges { Gauges }
 import ./last_throw { LastThrow }
@@ -27,6 +28,7 @@ view Page() {
     <Stage/>
     <LastThrow/>
     <Controls/>
+    <DareList/>
     <aside><Gauges/><Sign/></aside>
   </main>
 }

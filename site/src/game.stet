@@ -7,6 +7,7 @@ import ./physics/stunts { Stunt }
 import ./physics/swing { is_unmoved }
 import ./picture/camera { Lens, Pixel }
 import ./picture/trail { Trail }
+import ./progress
 
 pub var playground = first_playground()
 pub var monitor = Monitor()
@@ -28,6 +29,7 @@ pub fn advance(seconds: F64) -> List<Noise> {
   (before, broken_before) = (@playground.swing, @monitor.broken.size)
   impacts = @playground.advance(seconds)
   @monitor.watch(@playground.swing, impacts, @playground.hand is not none)
+  if @playground.flight is some(flight) { progress.credit(flight.earned) }
   @trail.follow(@playground.swing.seat, seconds)
   var heard = noises.between(before, @playground.swing, impacts)
   if @monitor.broken.size > broken_before { heard.push(:whistle) }
@@ -46,6 +48,7 @@ pub fn start_over() {
   @monitor = Monitor()
   @trail = Trail()
   @grab = none
+  progress.clear_news()
 }
 
 pub fn choose_grip(chosen: Grip) {
@@ -79,12 +82,15 @@ pub fn throw_seat(lens: Lens, speed: Pixel) {
   held = @grab else return
   @playground.let_go(held.throw_velocity(@playground.swing, lens, speed))
   @grab = none
+  progress.clear_news()
 }
 
 pub fn drop_seat() {
   claim is_unmoved(old @playground.swing, @playground.swing)
 
-  if @grab.take() is not none { @playground.let_go(none) }
+  if @grab.take() is none { return }
+  @playground.let_go(none)
+  progress.clear_news()
 }
 
 pub fn perform(stunt: Stunt) {
@@ -94,4 +100,5 @@ pub fn perform(stunt: Stunt) {
   @grab = none
   @playground.perform(stunt)
   @has_played = true
+  progress.clear_news()
 }

@@ -17,3 +17,12 @@ dd { font-size: 0.875rem; font-weight: 700; white-space: nowrap }
 .waiting { align-self: end; color: #5d5868; text-align: center }
 .notes { font-size: 0.75rem; font-weight: 600; line-height: 1rem }
 .fairness { color: #a83322 }
+
+.news { display: flex; flex-wrap: wrap; gap: 0 0.3rem }
+.news span { padding: 0 0.5rem; border-radius: 0.5rem; color: var(--paper); background: var(--done) }
+
+@media (prefers-reduced-motion: no-preference) {
+  .news span { animation: pop 350ms ease-out }
+}
+
+@keyframes pop { from { scale: 1.3 } }

@@ -1,6 +1,7 @@
-// The report on the latest throw, and whether the swing has been helped.
+// The report on the latest throw, what it earned, and whether the swing has been helped.
 import ./game
 import ./gauges { signed }
+import ./progress
 import ./rules/report { Report }
 
 pub fn describe_speed(tenths: Int) -> Text { "{(F64(tenths) / 10.0).to_fixed(1)} m/s" }
@@ -23,6 +24,12 @@ pub view LastThrow() {
       <p class="waiting">"Throw the seat, and its report shows here."</p>
     }
     <div class="notes">
+      // Unlike a status, this has only what's added read out, so each item is heard once.
+      <p class="news" aria-live="polite">
+        for item in progress.news {
+          <span>"{if item.is_first { "Dare done" } else { "New best" }}: {item.dare.title}"</span>
+        }
+      </p>
       if game.playground.is_helped {
         <p class="fairness">
           "The swing is helped, so throws earn nothing. For a fair go, let Unwind finish or Start over."

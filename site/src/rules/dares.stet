@@ -1,7 +1,16 @@
 // The dares, and which of them a throw has done.
 import ./report { Release, Report }
 
-pub type Dare = over | backward | twice_round | lopsided | put_back | so_close | just_enough | dizzy
+pub table Dare | title: Str    | hint: Str {
+  over         | "Over"        | "Flick it forward, hard, so that both counts go up."
+  backward     | "Backward"    | "Flick it the other way, so that both counts go down."
+  twice_round  | "Twice round" | "Two wraps on each chain in one throw. Try 14 m/s."
+  lopsided     | "Lopsided"    | "Change just one count. With Shove, flick it hard to the right."
+  put_back     | "Put it back" | "From two or more wraps on each chain to 0 and 0, in one throw."
+  so_close     | "So close"    | "From a low start, rise 100 cm above the bar, and don’t go over."
+  just_enough  | "Just enough" | "From a low start, take both over at under 10.0 m/s."
+  dizzy        | "Dizzy"       | "With Twist, wind it right up and let go, to spin at 160 rpm."
+}
 
 pub fn Dare.is_met_by(self, release: Release, report: Report) -> Bool {
   // A throw that changed no count can't pass for one that did, nor a level one for a lopsided one.
@@ -68,6 +77,30 @@ pub spec fn Feats.has_matched(self, dare: Dare, figure: Int) -> Bool {
 fn Feats.is_beaten_by(self, dare: Dare, figure: Int) -> Bool {
   best = @best(dare) else return true
   if dare == :just_enough { figure < best } else { figure > best }
+}
+
+// The dares that `other` has done and these haven't, or that it has done better.
+pub fn Feats.beaten_by(self, other: Feats) -> List<Dare> {
+  claim every dare: Dare {
+    result.has(dare) == (other.best(dare) is some(figure) and not @has_matched(dare, figure))
+  }
+
+  Dare.all.filter(dare => other.best(dare) is some(figure) and @is_beaten_by(dare, figure))
+}
+
+pub fn Feats.merge(edit self, other: Feats) {
+  claim keeps(other, self) and is_drawn_from(self, old self, other)
+
+  for dare in Dare.all {
+    if other.best(dare) is some(figure) and @is_beaten_by(dare, figure) { @bests[dare] = figure }
+  }
+}
+
+// Whether each dare and best comes from one of these two, so that none is made up.
+pub spec fn is_drawn_from(feats: Feats, first: Feats, second: Feats) -> Bool {
+  every dare: Dare {
+    feats.best(dare) == first.best(dare) or feats.best(dare) == second.best(dare)
+  }
 }
 
 // Adds whatever a throw has done so far.
