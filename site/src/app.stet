@@ -1,9 +1,12 @@
+import widgets/dialog
 import ./controls { Controls }
 import ./dare_list { DareList }
 import ./game
 import ./gauges { Gauges }
 import ./last_throw { LastThrow }
 import ./physics/playground { Playground }
+import ./progress
+import ./rules/book { Book }
 import ./sign { Sign }
 import ./sound
 import ./stage { Stage }
@@ -11,6 +14,10 @@ import ./stage { Stage }
 // Hanging a new swing clears the counts, so only the page's opening and Start over may do it.
 claim never uses Playground.new except [game.first_playground, game.start_over]
 claim never uses game.start_over except [sign.Sign]
+
+// The dares are forgotten only when the player has said yes to that.
+claim never uses Book.forget except [progress.forget]
+claim before progress.forget() { dialog.confirm returned true }
 
 view Page() {
   <main
@@ -30,5 +37,6 @@ view Page() {
     <Controls/>
     <DareList/>
     <aside><Gauges/><Sign/></aside>
+    <dialog.ConfirmDialog/>
   </main>
 }

@@ -82,7 +82,7 @@ pub fn throw_seat(lens: Lens, speed: Pixel) {
   held = @grab else return
   @playground.let_go(held.throw_velocity(@playground.swing, lens, speed))
   @grab = none
-  progress.clear_news()
+  progress.begin_throw()
 }
 
 pub fn drop_seat() {
@@ -90,7 +90,7 @@ pub fn drop_seat() {
 
   if @grab.take() is none { return }
   @playground.let_go(none)
-  progress.clear_news()
+  progress.begin_throw()
 }
 
 pub fn perform(stunt: Stunt) {

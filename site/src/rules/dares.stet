@@ -1,4 +1,5 @@
 // The dares, and which of them a throw has done.
+import json { Json }
 import ./report { Release, Report }
 
 pub table Dare | title: Str    | hint: Str {
@@ -11,6 +12,8 @@ pub table Dare | title: Str    | hint: Str {
   just_enough  | "Just enough" | "From a low start, take both over at under 10.0 m/s."
   dizzy        | "Dizzy"       | "With Twist, wind it right up and let go, to spin at 160 rpm."
 }
+
+pub Dare is Json
 
 pub fn Dare.is_met_by(self, release: Release, report: Report) -> Bool {
   // A throw that changed no count can't pass for one that did, nor a level one for a lopsided one.
@@ -51,6 +54,8 @@ pub fn Dare.figure(self, report: Report) -> Int {
 pub type Feats { bests: Map<Dare, Int> = Map() }
   // Nothing takes a dare out of these, or makes its best worse.
   claim every method { keeps(old self, self) }
+
+pub Feats is Json
 
 pub fn Feats.new() -> Feats {
   claim every dare: Dare { result.best(dare) is none }

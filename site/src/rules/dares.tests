@@ -1,7 +1,7 @@
 import ./report { Counts }
 
 // A throw by hand from the bottom, which has done nothing yet.
-data Thrown {
+pub data Thrown {
   from: (Int, Int) = (0, 0),
   changes: (Int, Int) = (0, 0),
   speed: Int = 120,
@@ -13,7 +13,7 @@ data Thrown {
   is_by_twist_grip: Bool = false,
 }
 
-fn feats_of(throws: [Thrown]) -> Feats {
+pub fn feats_of(throws: [Thrown]) -> Feats {
   var feats = Feats()
   for thrown in throws {
     release = Release {
