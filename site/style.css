@@ -80,24 +80,40 @@ aside {
 /* A narrow or a short window has no room beside the swing, so everything goes under it. */
 @media (max-width: 64rem), (max-height: 36rem) {
   main {
-    grid-template: "stage" max(50svh, 17rem) "report" auto "controls" auto "dares" auto "aside" 1fr / minmax(0, 1fr);
+    grid-template:
+      "stage stage" max(58svh, 17rem)
+      "gauges report" auto
+      "controls controls" auto
+      "dares sign" 1fr
+      / minmax(0, 1fr) minmax(0, 1fr);
     height: auto;
     min-height: 100dvh;
   }
 
-  .controls { border: 0 }
-  .dares { grid-area: dares; position: static; width: auto; max-height: none; margin: 0 1rem 0.75rem }
   main > header { inset: 0.5rem auto auto 0.5rem; padding: 0.35rem 0.7rem }
   h1 { font-size: 0.95rem }
   header p { font-size: 0.9rem }
 
-  aside {
-    grid-area: aside;
-    position: static;
-    grid-template-columns: repeat(auto-fit, minmax(17rem, 1fr));
-    align-items: start;
-    width: auto;
-    max-height: none;
-    padding: 0 1rem 1rem;
+  aside { display: contents }
+  .gauges { grid-area: gauges }
+  .controls { border: 0 }
+  .dares, .sign { align-self: start; margin: 0 1rem 1rem }
+  .dares { grid-area: dares; position: static; width: auto; max-height: none }
+  .sign { grid-area: sign }
+}
+
+/* On a phone, the swing, the counts and the report share the first screen. */
+@media (max-width: 46rem) {
+  main {
+    grid-template:
+      "stage" max(52svh, 17rem)
+      "gauges" auto
+      "report" auto
+      "controls" auto
+      "dares" auto
+      "sign" 1fr
+      / minmax(0, 1fr);
   }
+
+  .report { border: 0 }
 }

@@ -28,9 +28,20 @@ kbd {
   kbd { display: none }
 }
 
+/* The report takes some of their row. */
+@media (min-width: 64rem) and (max-width: 78rem) {
+  .stunts button { padding-inline: 0.3rem; font-size: 0.8rem }
+}
+
 @media (max-width: 52rem) {
   .controls { justify-content: stretch }
   .segmented { width: 100% }
   .segmented button { flex: 1 }
   .advice { min-height: 2lh; margin: 0 }
+}
+
+@media (max-width: 46rem) {
+  .controls { gap: 0.4rem; padding: 0.5rem 0.75rem 0.75rem }
+  .stunts { display: grid; grid-template-columns: repeat(4, auto); gap: 0.3rem }
+  .stunts button { padding-inline: 0.25rem; font-size: 0.8rem }
 }

@@ -7,6 +7,10 @@
   overflow-y: auto;
 }
 
+@media (max-width: 64rem), (max-height: 36rem) {
+  .dares { font-size: 0.85rem; line-height: 1.3 }
+}
+
 .heading {
   position: sticky;
   top: 0;
@@ -29,7 +33,7 @@ button:focus-visible { outline-color: var(--paper); outline-offset: -2px }
 
 ol { display: grid; gap: 0.25rem; margin: 0; padding: 0.35rem 0.5rem; list-style: none }
 li { display: grid; grid-template-columns: 1rem 1fr; gap: 0.4rem; color: #5d5868 }
-b { color: var(--ink); font-size: 0.8rem }
+b { color: var(--ink); font-size: 1.07em }
 .done, .done b { color: var(--done) }
 
 .best { padding: 0 0.35rem; border-radius: 0.5rem; color: var(--ink); background: #ffc233; font-weight: 700; white-space: nowrap }

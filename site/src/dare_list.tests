@@ -1,6 +1,4 @@
-import math { tau }
 import test_tabs { BrowserTab, css, wait }
-import vectors { vec2 }
 import ./app { open_playground, pixel_of }
 import ./last_throw { figures }
 

@@ -35,3 +35,24 @@ dd { font-weight: 600; white-space: nowrap }
 
 .spin { grid-template-columns: 1fr auto; padding-top: 0.6rem; border-top: 1px solid #57536b }
 .spin div:last-child { text-align: end }
+
+/* Under the swing, the chains stand side by side. */
+@media (max-width: 64rem), (max-height: 36rem) {
+  .gauges {
+    grid-template-columns: 1fr 1fr;
+    gap: 0.15rem 1rem;
+    padding: 0.25rem 0.75rem;
+    border-radius: 0;
+    background: var(--ink);
+    line-height: 1.2;
+  }
+
+  h2 { font-size: 0.85rem }
+  strong { font-size: 1.3rem }
+  .length { height: 5px; margin: 0.1rem 0 0.15rem }
+  dt { font-size: 0.7rem }
+  dd { font-size: 0.8rem }
+
+  .spin { grid-column: 1 / -1; padding-top: 0.15rem }
+  .spin div { display: flex; gap: 0.4rem; align-items: baseline }
+}

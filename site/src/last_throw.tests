@@ -72,3 +72,23 @@ test "Unwind taking the seat from the pointer isn't a throw, and nor is lifting 
   wait(300ms)
   expect figures(tab) == []
 }
+
+test "a phone shows the swing, both counts and the whole report without scrolling" {
+  tab = open_playground()
+  tab.resize(390, 800)
+  wait(200ms)
+  tab.press("h")
+  wait(2s)
+  parts = [".stage", ".left .count", ".right .count", ".report"]
+  boxes = parts.map(part => tab.bounding_box(css(part)))
+  for i, box in boxes {
+    expect box.x >= 0.0
+      and box.x + box.width <= 390.0
+      and box.y >= 0.0
+      and box.y + box.height <= 800.0
+    expect not boxes[..i].any(other => other.overlaps(box))
+  }
+
+  expect figures(tab).size == 5 and fairness(tab) != ""
+  for part in ["html", ".report", ".gauges"] { expect not tab.overflows_horizontally(css(part)) }
+}
