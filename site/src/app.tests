@@ -189,6 +189,20 @@ test "the close-up of the bar shows only while a chain is wrapped" {
   expect tab.color_at(css(".swing"), 130.0, 140.0).a == 255
 }
 
+test "on a phone the close-up is down in a corner, and the bar shows right up to the tower" {
+  tab = open_playground()
+  tab.resize(390, 800)
+  tab.set_reduced_motion(true)
+  wait(200ms)
+  on_bar = [-2.0, -1.5, -1.0].map(x => pixel_of(tab, x, 2.55, 0.0))
+  before = on_bar.map(pixel => tab.color_at(css(".swing"), pixel.x, pixel.y))
+  expect before.all(color => color.b > color.r) and tab.color_at(css(".swing"), 340.0, 380.0).a == 0
+  tab.press("h")
+  wait(2s)
+  expect on_bar.map(pixel => tab.color_at(css(".swing"), pixel.x, pixel.y)) == before
+  expect tab.color_at(css(".swing"), 340.0, 380.0).a == 255
+}
+
 test "the sound can be turned off and on" {
   tab = open_playground()
   tab.click("Sound")

@@ -86,6 +86,6 @@ fn draw_swing(brush: Brush, milliseconds: F64) {
 
   chains = game.playground.swing.chains
   if chains.left.turns != 0 or chains.right.turns != 0 {
-    closeup.draw(brush, game.playground, @camera.width)
+    closeup.draw(brush, game.playground, @camera)
   }
 }
