@@ -6,7 +6,7 @@ pub table Dare | title: Str    | hint: Str {
   over         | "Over"        | "Flick it forward, hard, so that both counts go up."
   backward     | "Backward"    | "Flick it the other way, so that both counts go down."
   twice_round  | "Twice round" | "Two wraps on each chain in one throw. Try 14 m/s."
-  lopsided     | "Lopsided"    | "Change just one count. With Shove, flick it hard to the right."
+  lopsided     | "Lopsided"    | "Change just one count. With Shove, flick it hard to the left."
   put_back     | "Put it back" | "From two or more wraps on each chain to 0 and 0, in one throw."
   so_close     | "So close"    | "From a low start, rise 100 cm above the bar, and don’t go over."
   just_enough  | "Just enough" | "From a low start, take both over at under 10.0 m/s."
