@@ -35,7 +35,9 @@ pub view DareList() {
       <button class="small ghost" on.click={ask_to_forget()}>"Forget my dares"</button>
     </div>
     if progress.has_failed_to_save {
-      <p class="unsaved" role="alert">"This browser couldn’t save your dares, so a reload may undo changes to them."</p>
+      <p class="unsaved" role="alert">
+        "This browser couldn’t save your dares, so a reload may undo changes to them."
+      </p>
     }
     <ol>
       for dare in Dare.all {

@@ -29,7 +29,6 @@ pub fn advance(seconds: F64) -> List<Noise> {
   (before, broken_before) = (@playground.swing, @monitor.broken.size)
   impacts = @playground.advance(seconds)
   @monitor.watch(@playground.swing, impacts, @playground.hand is not none)
-  if @playground.flight is some(flight) { progress.credit(flight.earned) }
   @trail.follow(@playground.swing.seat, seconds)
   var heard = noises.between(before, @playground.swing, impacts)
   if @monitor.broken.size > broken_before { heard.push(:whistle) }

@@ -19,7 +19,7 @@ var throw_edition = 0
 pub var news = List<News>()
 
 // Brings this tab's book and the saved one up to date with each other.
-fn share() {
+pub fn share() {
   @saved.read_again()
   if @saved.value.edition > @book.edition { clear_news() }
   @book.merge(@saved.value)
@@ -33,7 +33,6 @@ fn share() {
 pub fn clear_news() { @news.clear() }
 
 pub fn begin_throw() {
-  share()
   clear_news()
   @throw_edition = @book.edition
 }

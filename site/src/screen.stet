@@ -8,6 +8,7 @@ import ./picture/camera { Camera, closest }
 import ./picture/closeup
 import ./picture/hints
 import ./picture/park
+import ./progress
 import ./sound
 
 pub var camera = Camera {}
@@ -57,6 +58,7 @@ pub fn animate(canvas: HTMLCanvasElement) {
     seconds = min(now - last_frame, 100.0) / 1000.0
     last_frame = now
     for noise in game.advance(seconds) { sound.play(noise) }
+    if game.playground.flight is some(flight) { progress.credit(flight.earned) }
     if calm.matches { @camera.closeness = 1.0 } else { follow_swing(seconds) }
     ratio = min(window.device_pixel_ratio, 2.0)
     if fresh_brush(canvas, @camera, ratio) is some(brush) { draw_swing(brush, now) }

@@ -4,6 +4,7 @@ import vectors { vec2 }
 import extra/gestures
 import ./game
 import ./grab
+import ./progress
 import ./screen { animate, keep_park_painted, look_around }
 
 var is_hovering = false
@@ -22,6 +23,8 @@ fn press(event: PointerEvent) {
     return
   }
 
+  // A tab that was frozen may not have heard that the dares were forgotten.
+  progress.share()
   game.catch_seat(screen.camera.lens(), vec2(event.x, event.y))
   @holder = event.id
   @flick = gestures.Flick.new()

@@ -18,10 +18,7 @@ pub type Flight {
 
 // The swing is as it was left by the hand.
 pub fn Flight.new(swing: Swing, is_helped: Bool, is_by_twist_grip: Bool = false) -> Flight {
-  claim not result.has_ended and result.is_up_to_date(swing)
-  claim result.release.counts == counts_of(swing) and result.release.is_helped == is_helped
-  claim result.release.is_down == is_down(swing)
-  claim every dare: Dare { result.earned.best(dare) is none }
+  claim result.is_released_from(swing) and result.release.is_helped == is_helped
 
   Flight {
     release: Release {
@@ -40,24 +37,9 @@ pub fn Flight.new(swing: Swing, is_helped: Bool, is_by_twist_grip: Bool = false)
   }
 }
 
-// Whether the report's changes are just what the counts have done since the release.
-pub spec fn Flight.is_up_to_date(self, swing: Swing) -> Bool {
-  @release.counts.left + @report.changes.left == swing.chains.left.turns
-    and @release.counts.right + @report.changes.right == swing.chains.right.turns
-}
-
 // Takes in the swing as it is after a step.
 pub fn Flight.follow(edit self, swing: Swing) {
-  claim @release == old @release and @report.speed == old @report.speed
-  claim @has_ended == old @has_ended
-  claim if @has_ended { identical(self, old self) } else { @is_up_to_date(swing) }
-
-  // It's judged by its report whenever both hooks are below the bar, and at no other time.
-  claim if not @has_ended and is_down(swing) {
-    every dare: Dare { is_judged(dare, old @earned, @earned, @release, @report) }
-  } else {
-    identical(@earned, old @earned)
-  }
+  claim if old @has_ended { identical(self, old self) } else { @has_followed(old self, swing) }
 
   if @has_ended { return }
   (from, to) = (@release.counts, counts_of(swing))
@@ -68,6 +50,44 @@ pub fn Flight.follow(edit self, swing: Swing) {
 }
 
 pub fn Flight.end(edit self) { @has_ended = true }
+
+// Whether the report's changes are just what the counts have done since the release.
+pub spec fn Flight.is_up_to_date(self, swing: Swing) -> Bool {
+  @release.counts.left + @report.changes.left == swing.chains.left.turns
+    and @release.counts.right + @report.changes.right == swing.chains.right.turns
+}
+
+// A throw starts with nothing to its name, whatever was done before it.
+pub spec fn Flight.is_released_from(self, swing: Swing) -> Bool {
+  not @has_ended
+    and @is_up_to_date(swing)
+    and @report.changes == Counts { left: 0, right: 0 }
+    and @report.highest == height_of(swing)
+    and @report.fastest_spin == spin_of(swing)
+    and @release.is_down == is_down(swing)
+    and every dare: Dare { @earned.best(dare) is none }
+}
+
+// It's judged by its report whenever both hooks are below the bar, and at no other time.
+pub spec fn Flight.has_followed(self, was: Flight, swing: Swing) -> Bool {
+  is_reported = @is_up_to_date(swing)
+    and @report.speed == was.report.speed
+    and @report.highest == max(was.report.highest, height_of(swing))
+    and @report.fastest_spin == max(was.report.fastest_spin, spin_of(swing))
+  is_credited = if is_down(swing) {
+    every dare: Dare { is_judged(dare, was.earned, @earned, @release, @report) }
+  } else {
+    identical(@earned, was.earned)
+  }
+
+  not @has_ended and @release == was.release and is_reported and is_credited
+}
+
+// Whether nothing has changed, except that the throw may have ended.
+pub spec fn is_same_throw(before: Flight?, after: Flight?) -> Bool {
+  was = before else return after is none
+  after is some(now) and identical(now, Flight { ..was, has_ended: now.has_ended })
+}
 
 fn counts_of(swing: Swing) -> Counts {
   Counts { left: swing.chains.left.turns, right: swing.chains.right.turns }

@@ -1,7 +1,7 @@
 // Everything that moves, advanced by the clock in steps of one size, whatever the screen's rate.
 import ../rules/chains { Side }
 import ./droop { Droop }
-import ./flight { Flight }
+import ./flight { Flight, is_same_throw }
 import ./frame { Vector }
 import ./hand { Hand }
 import ./stunts { Performance, Stunt, is_throw }
@@ -46,6 +46,8 @@ pub fn Playground.droop(self, side: Side) -> read Droop { @droops[Int(side)] }
 
 // There's one hand, so taking hold of the seat ends any stunt, and so does starting another.
 pub fn Playground.hold(edit self, with_hand: Hand) {
+  claim is_same_throw(old @flight, @flight)
+
   if edit @flight is some(thrown) { thrown.end() }
   @performance = none
   @hand = with_hand
@@ -53,6 +55,7 @@ pub fn Playground.hold(edit self, with_hand: Hand) {
 
 pub fn Playground.perform(edit self, stunt: Stunt) {
   claim @performance is some(begun) and begun.stunt == stunt and begun.seconds == 0.0
+  claim is_same_throw(old @flight, @flight)
 
   if edit @flight is some(thrown) { thrown.end() }
   @performance = Performance(stunt, @swing)
@@ -61,6 +64,12 @@ pub fn Playground.perform(edit self, stunt: Stunt) {
 
 // The pointer lets go. Without a velocity, the seat keeps the one that it has.
 pub fn Playground.let_go(edit self, velocity: Vector?) {
+  claim if old @hand is not none and @performance is none {
+    @flight is some(thrown) and thrown.is_released_from(@swing)
+  } else {
+    identical(@flight, old @flight)
+  }
+
   held = @hand.take()
   if velocity is some(thrown) { hand.throw(edit @swing, thrown) }
   if held is some(grip) and @performance is none {
@@ -135,6 +144,14 @@ fn Playground.step(edit self) -> Impacts {
     old @performance is some(was) and was.stunt == :unwind and was.seconds + step_seconds <= 25.0
   claim @is_helped == (old @is_helped and not (is_unwinding_in_time and @performance is none))
   claim if old @is_helped and not @is_helped { (old @swing).chains.is_unwound() }
+
+  // Nothing that happens while the seat is held changes a report, or what its throw earned.
+  claim if @hand is not none { identical(@flight, old @flight) }
+
+  // A throw that's in the air is followed through every step, and isn't lost or begun again.
+  claim if old @flight is some(was) and not was.has_ended {
+    @flight is some(now) and now.has_followed(was, @swing)
+  }
 
   if edit @performance is some(performance) {
     @hand = performance.step(edit @swing)

@@ -113,7 +113,15 @@ pub fn Feats.judge(edit self, release: Release, report: Report) {
   claim every dare: Dare { is_judged(dare, old self, self, release, report) }
 
   if not release.can_earn() { return }
-  for dare in Dare.all {
+  for at, dare in Dare.all {
+    invariant every other: Dare {
+      if Int(other) < at {
+        is_judged(other, old self, self, release, report)
+      } else {
+        @best(other) == (old self).best(other)
+      }
+    }
+
     figure = dare.figure(report)
     if dare.is_met_by(release, report) and @is_beaten_by(dare, figure) { @bests[dare] = figure }
   }
