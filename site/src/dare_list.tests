@@ -83,6 +83,8 @@ test "a button's throw earns nothing, nor one by hand until Unwind has finished"
   tab = open_still()
   tab.press("u")
   snap(tab, 11.0)
+  wait(3s)
+  expect figures(tab)[2..4] == ["+1", "+1"] and done(tab) == []
   tab.click("Hurl")
   wait(3s)
   expect figures(tab)[2..4] == ["+1", "+1"] and done(tab) == []
