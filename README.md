@@ -1,13 +1,20 @@
 # The Empty Playground Swing
 
 A chain swing in an empty park, and a sign with nine rules to break. Shove it crooked, wind it into
-a dizzy spin, or hurl it over the bar so that it hangs shorter each time. It's a web page, written
-in Stet and drawn on a 2D canvas. Stet's pages are experimental, and this one has only been tried
-in Chromium.
+a dizzy spin, or hurl it over the bar so that it hangs shorter each time. Then try the eight dares,
+which only count by hand. It's a web page, written in Stet and drawn on a 2D canvas. Stet's pages are
+experimental, and this one has only been tried in Chromium.
 
     stet run --watch    # serves it at http://127.0.0.1:8080, with Node 22.15 or later
     stet test           # the page tests need Chromium
     stet prove
+
+## An open question
+
+Should Lopsided wait for a seat that has landed on the bar? One that straddles it can have both hooks
+below the bar for an instant, with one chain over, and then slide off and take the other over too.
+It's judged in that instant, as the rule says, so it earns Lopsided though its report ends at +1 and
++1. That was 3 of 720 flicks in a sweep, all with Shove.
 
 ## How to play
 
@@ -84,8 +91,9 @@ release with no wraps, and the seat's middle under 1 m above the ground.
 8. **Dizzy:** let go with the Twist grip, it spins at 160 rpm or more. The grip is the one that caught it.
 
 The last three each show the best of the throws that did them: the highest, the gentlest and the
-fastest. A new dare or best is announced under the report, once for each throw. The announcement has no
-figure, since a spin is still rising when it passes the old best.
+fastest. A new dare or best is announced under the report, once for each throw, and that stays until
+the next throw, stunt or Start over. It has no figure, since a spin is still rising when it passes the
+old best. For Lopsided without a keyboard, take the Shove grip and flick hard to the left.
 
 Pressing any stunt button or its key, even Unwind, makes the swing *helped*, and a helped swing's
 throws earn nothing. It stays helped until Unwind has finished freeing it, or until Start over. An
@@ -95,6 +103,9 @@ Dares and bests are kept in the browser, through Start over and a reload, and ar
 Only **Forget my dares** takes any away. It asks first, and a throw from before it earns nothing more,
 in any tab. If the browser can't save, the page says so, and keeps them until it's closed. If what's
 saved can't be read, it starts with none done.
+
+In a narrow window the counts and the report come straight under the swing, and the close-up of the
+bar is in the bottom right corner.
 
 ## The rules that it keeps
 
@@ -137,6 +148,21 @@ saved can't be read, it starts with none done.
   it gives up after 25 seconds. That it gets there in time is only tested.
 - Unless it's interrupted, a throw button lets go within four seconds, and only by throwing, whatever
   state the swing is in. How hard it throws, and where the seat goes, is only tested.
+- While a throw is in the air, its report's changes are exactly what the counts have done since the
+  release, and its height and spin are the greatest that any step has measured. It's followed step by
+  step, and not by the frame. Nothing that happens while the seat is held changes a report or what it
+  earned. Measuring the speed, the height and the spin is only tested.
+- A throw that's let go on a helped swing, or with a hook above the bar, earns nothing. Any other
+  starts with nothing, and gains just the dares and bests that its report meets at the steps when both
+  hooks are below the bar. What each dare asks for is only tested, except that one about wraps needs a
+  count to change, Lopsided needs the two to change differently, and So close and Just enough need a
+  low start. Telling a low start, the grip and whether a hook is below the bar is only tested too.
+- A stunt makes the swing helped, and on that swing it wears off just when Unwind finishes within its
+  25 seconds, with every wrap and twist out.
+- Adding a throw's dares, or another tab's, makes none up. It loses none and makes no best worse,
+  unless that tab has forgotten them since. Ones from before a forgetting are ignored, and the page
+  forgets only after a yes to its question. Passing them from the throw to the list, noting which
+  forgetting a throw came after, and saving them are only tested.
 
 ### Checked at every step
 
@@ -167,6 +193,11 @@ to finish. Judging the passes in between, and the check's measurements, are only
   and twisted ones round each other, that a chain that misses the bar is drawn clear of its end, and
   that a slack one that's held up beyond the end is drawn with all its loops on the bar.
 - That a flick sends the seat on as the hand was moving it.
+- Reports and dares in random play, against an onlooker who works them out from a film of each throw,
+  and that they're the same at 1, 10 and 144 frames a second.
+- That each dare can be done with a mouse, and with one finger on a phone.
+- Two tabs, reloads, forgetting in mid-throw, and storage that's full or unreadable. What's put in the
+  live region is tested, but no screen reader has been tried.
 - The page: its figures, the seat's place on the canvas, the sign, the keys, touch, interrupted
   gestures and a phone's layout. Which noises are made is tested, but not how they sound.
 
@@ -196,16 +227,21 @@ chain goes over without the other. Start over always works.
 A hard throw can also leave the seat lying on the bar, with a hook above it, so that it never comes
 down. A throw button usually lifts it off first, but may take a chain over the bar in doing so.
 
+If a tab's save has failed and another tab then saves, the first can't save again until it's reloaded,
+and goes on saying so.
+
 ## The code
 
 Everything is in site/src.
 
-- **rules/** counts turns and shares out length, in whole numbers.
+- **rules/** counts turns, shares out length and judges the dares, in whole numbers.
 - **physics/** hangs a rigid seat from that length, 480 steps a second. It has the hand and the
-  stunts too, and referee.tests, which judges each step in the tests.
+  stunts too, flight.stet, which follows a throw, and referee.tests, which judges each step in the tests.
 - **picture/** has the camera, and paints the park and the swing.
-- game.stet holds the state. stage, screen, controls, gauges, sign and sound make the page.
+- game.stet holds the state, and progress.stet the saved dares. stage, screen, controls, gauges,
+  last_throw, dare_list, sign and sound make the page.
 
-The page uses Stet's look, icons, shortcuts, extra/gestures and extra/space. It leaves out toasts,
-since one throw can break three rules and their notices would cover the swing. The camera's keys are
-shortcuts, since gestures.key ignores a key while a button has the focus.
+The page uses Stet's look, icons, shortcuts, dialog, storage, extra/gestures and extra/space. It leaves
+out toasts, since one throw can break three rules or earn three dares, and their notices would cover
+the swing or its report. The dares are a checklist with nothing to sort, so they aren't a data_table.
+The camera's keys are shortcuts, since gestures.key ignores a key while a button has the focus.
