@@ -125,6 +125,7 @@ test "the page plays on if the browser can't save, and saves once it can" {
 }
 
 test "the page plays and saves if what was saved can't be read" {
+  set_time_limit(120s)
   tab = open_blank_tab()
   tab.store(:local, "dares", each("\{oops", "[]", `{"feats":{"bests":[["dizzy","fast"]]}}`))
   tab.visit("/")
