@@ -9,13 +9,6 @@ experimental, and this one has only been tried in Chromium.
     stet test           # the page tests need Chromium
     stet prove
 
-## An open question
-
-Should Lopsided wait for a seat that has landed on the bar? One that straddles it can have both hooks
-below the bar for an instant, with one chain over, and then slide off and take the other over too.
-It's judged in that instant, as the rule says, so it earns Lopsided though its report ends at +1 and
-+1. That was 3 of 720 flicks in a sweep, all with Shove.
-
 ## How to play
 
 Catch the seat with a mouse or a finger. What happens next depends on the grip:
@@ -68,8 +61,8 @@ two. It's still thrown, though: a seat that can't be straightened in four second
 
 A *throw* begins when the pointer, or any stunt button but Unwind, lets go of the seat. It ends when
 the pointer or a button next takes hold. Its report fills in as it flies, and stays until the next
-throw or Start over. It gives the seat's speed at release, the highest that its middle got above or
-below the bar's axis, the change in each count, and the fastest spin.
+throw, Start over or a reload. It gives the seat's speed at release, the highest that its middle got
+above or below the bar's axis, the change in each count, and the fastest spin.
 
 Simply dropping the seat is a throw, and so is a touch that's interrupted. Push and Shove crooked take
 hold and let go in one instant. A button that takes the seat out of your hand isn't a throw of yours.
@@ -97,7 +90,7 @@ old best. For Lopsided without a keyboard, take the Shove grip and flick hard to
 
 Pressing any stunt button or its key, even Unwind, makes the swing *helped*, and a helped swing's
 throws earn nothing. It stays helped until Unwind has finished freeing it, or until Start over. An
-Unwind that's interrupted, or that gives up, hasn't finished.
+Unwind that's interrupted, or that gives up, hasn't finished. A reload doesn't end the help.
 
 Dares and bests are kept in the browser, through Start over and a reload, and are shared by its tabs.
 Only **Forget my dares** takes any away. It asks first, and a throw from before it earns nothing more,
@@ -107,11 +100,35 @@ saved can't be read, it starts with none done.
 In a narrow window the counts and the report come straight under the swing, and the close-up of the
 bar is in the bottom right corner.
 
+### Coming back
+
+After a reload or on a later visit, the page opens with the swing that you left. Each chain has the
+count that it had, even if the seat was in the air or in your hand. The seat hangs at rest with any
+twist gone, nothing holds it, and there's no report until the next throw. The grip, the view and the
+sound aren't kept.
+
+The sign and the monitor's remark are as they were, and the whistle doesn't blow for those rules
+again. The monitor doesn't look until you play. So if it had yet to notice how the swing now hangs,
+as when you left in mid-throw with one chain over, it notices then.
+
+Start over hangs a new swing with a clean sign, and that's then the one that's kept. Forget my dares
+leaves the swing and the sign alone.
+
+With several tabs, the swing that's kept is the one that was last *played with*: caught, let go, given
+a stunt or started over. Opening a tab, looking round and choosing a grip aren't play, and nor is a
+seat flying on by itself. A tab that's open keeps its own swing, whatever the others do.
+
+If the browser can't save the swing, the page plays on without a word. If what's kept can't be read,
+or is impossible, the page opens with a new swing and a clean sign. It's impossible if a chain has
+more than five wraps, or if the sign has a rule crossed out twice or doesn't fit the counts, as when a
+wrapped swing has never been over the bar.
+
 ## The rules that it keeps
 
 1. Each chain has an exact signed count of its wraps, which changes only when its hook passes over
    the bar's axis. Forward is positive. **Unwind** doesn't reset the counts: it carries the seat back over.
-   Only **Start over**, which hangs a new swing, clears them.
+   Only **Start over**, which hangs a new swing, clears them. A kept swing comes back with exactly
+   the counts that it was left with.
 2. Wrapping and twisting use up hanging length, and unwinding gives all of it back. A chain is
    180 cm long. Each turn round the bar takes 36 cm, once the chain is above level. Each turn of
    twist takes 7 cm, once the chains have crossed.
@@ -121,6 +138,7 @@ bar is in the bottom right corner.
 4. A chain with no wraps misses the bar if it's past the end by 35 cm out from the axis, or at its
    hook if that's nearer. So the left chain goes uncounted when its hook passes close to the bar and
    only just beyond the end. A twisted chain is judged by its braid, and by its hook being past the end.
+5. A kept swing, however damaged, never stops the page from playing, and never costs a dare.
 
 ### Proved
 
@@ -227,8 +245,12 @@ chain goes over without the other. Start over always works.
 A hard throw can also leave the seat lying on the bar, with a hook above it, so that it never comes
 down. A throw button usually lifts it off first, but may take a chain over the bar in doing so.
 
-If a tab's save has failed and another tab then saves, the first can't save again until it's reloaded,
-and goes on saying so.
+A seat that straddles the bar can have both hooks below it for an instant, with one chain over, and
+then slide off and take the other over too. It's judged in that instant, so it earns Lopsided though
+its report ends at +1 and +1. That was 3 of 720 flicks in a sweep, all with Shove.
+
+If a tab has failed to save its dares and another tab then saves some, the first can't save them again
+until it's reloaded, and goes on saying so.
 
 ## The code
 
