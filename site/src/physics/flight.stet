@@ -22,7 +22,7 @@ pub fn Flight.new(swing: Swing, is_helped: Bool, is_by_twist_grip: Bool = false)
 
   Flight {
     release: Release {
-      counts: counts_of(swing),
+      counts: swing.counts(),
       is_helped,
       is_down: is_down(swing),
       is_near_ground: swing.seat.position.y < 1.0,
@@ -42,7 +42,7 @@ pub fn Flight.follow(edit self, swing: Swing) {
   claim if old @has_ended { identical(self, old self) } else { @has_followed(old self, swing) }
 
   if @has_ended { return }
-  (from, to) = (@release.counts, counts_of(swing))
+  (from, to) = (@release.counts, swing.counts())
   @report.changes = Counts { left: to.left - from.left, right: to.right - from.right }
   @report.highest = max(@report.highest, height_of(swing))
   @report.fastest_spin = max(@report.fastest_spin, spin_of(swing))
@@ -87,10 +87,6 @@ pub spec fn Flight.has_followed(self, was: Flight, swing: Swing) -> Bool {
 pub spec fn is_same_throw(before: Flight?, after: Flight?) -> Bool {
   was = before else return after is none
   after is some(now) and identical(now, Flight { ..was, has_ended: now.has_ended })
-}
-
-fn counts_of(swing: Swing) -> Counts {
-  Counts { left: swing.chains.left.turns, right: swing.chains.right.turns }
 }
 
 fn is_down(swing: Swing) -> Bool {

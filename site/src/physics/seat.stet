@@ -39,6 +39,15 @@ pub fn Seat.set_spin(edit self, spin: Vector) {
   @angular_momentum = @rotation.rotate(@rotation.inverse().rotate(spin).times(inertia))
 }
 
+pub fn Seat.kinetic_energy(self) -> F64 {
+  (@velocity.length_squared() + @spin().dot(@angular_momentum)) / 2.0
+}
+
+pub fn Seat.stop(edit self) {
+  @velocity = frame.zero
+  @angular_momentum = frame.zero
+}
+
 pub fn Seat.coast(edit self, seconds: F64) {
   @position += @velocity * seconds
   turned = Quat.from_rotation_vector(@spin() * seconds).times(@rotation)

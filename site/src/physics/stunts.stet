@@ -2,7 +2,7 @@
 // stunt is held to the same chains and bar as a player.
 import math { tau }
 import vectors { vec3 }
-import ../rules/chains { chain_length, length_per_wrap }
+import ../rules/chains { most_wraps }
 import ./frame { Vector, forward, radians, rightward }
 import ./hand { Hand, within_twist_limit }
 import ./swing { Swing, gravity, step_seconds }
@@ -18,7 +18,6 @@ pub table Stunt | label: Str      | shortcut: Str {
   unwind        | "Unwind"        | "u"
 }
 
-const most_wraps = chain_length / length_per_wrap
 const wind_up_turns = 6.0
 const drawing_back_seconds = 0.7
 

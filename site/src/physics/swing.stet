@@ -1,5 +1,6 @@
 // The swing's motion, a small step at a time.
 import ../rules/chains { Chains, Side, to_meters }
+import ../rules/report { Counts }
 import ../rules/winding
 import ./contacts
 import ./frame { Vector, across, limited }
@@ -45,6 +46,8 @@ pub fn Impacts.or_harder(self, other: Impacts) -> Impacts {
 }
 
 pub data Swing { seat: Seat = Seat {}, chains: Chains = Chains {} }
+
+pub fn Swing.counts(self) -> Counts { Counts { left: @chains.left.turns, right: @chains.right.turns } }
 
 fn Swing.ends(self) -> Ends { Ends(@chains, @seat) }
 
@@ -143,8 +146,7 @@ pub fn Swing.step(edit self, is_held: Bool = false) -> Impacts {
   }
 
   // The chains have run out or a hook has hit the bar, so the seat is snagged where it was.
-  @seat.velocity = frame.zero
-  @seat.angular_momentum = frame.zero
+  @seat.stop()
   if @loosened(is_held) is some(next) { self = next }
   impacts
 }

@@ -6,6 +6,7 @@ import ./winding { Place, Winding, full_turn, half_turn, quarter_turn }
 pub const chain_length = 1_800_000
 pub const length_per_wrap = 360_000
 pub const length_per_twist = 70_000
+pub const most_wraps = chain_length / length_per_wrap
 const per_centimeter = 10_000
 
 pub type Side = left | right

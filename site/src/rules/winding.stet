@@ -81,7 +81,7 @@ pub fn is_low_pass(from: Spot, to: Spot) -> Bool {
   crossing(from.place, to.place) != 0 and 2 * above < past_end
 }
 
-// Only `follow` can change the count, since other files can't write it.
+// Once it's made, only `follow` can change the count, since other files can't write it.
 pub type Winding { pub readonly turns: Int, pub readonly place: Place }
 
 pub fn Winding.new() -> Winding {
@@ -89,6 +89,9 @@ pub fn Winding.new() -> Winding {
 
   Winding { turns: 0, place: Place { ahead: 0, above: -1 } }
 }
+
+// A count that was made on an earlier visit.
+pub fn Winding.resumed(turns: Int, place: Place) -> Winding { Winding { turns, place } }
 
 // The whole angle that it has gone through, from straight down.
 pub fn Winding.angle(self) -> Int { @turns * full_turn + @place.bearing() }
