@@ -1,7 +1,9 @@
 // The playground monitor, who notices each rule on the sign as it's broken.
+import json { Json }
 import math { tau }
 import ./physics/frame
 import ./physics/swing { Impacts, Swing }
+import ./rules/report { Counts }
 
 pub table Rule | text: Str                       | remark: Str {
   crooked      | "No swinging crooked"           | "“Straight lines, please!”"
@@ -15,14 +17,19 @@ pub table Rule | text: Str                       | remark: Str {
   mended       | "Do not unwind it yourself"     | "“…Thank you. Don’t do it again.”"
 }
 
+pub Rule is Json
+
 const dizzy_speed = 100.0 * tau / 60.0
 const crashing_speed = 3.5
 
 // The rules that have been broken, in the order that it happened.
 pub type Monitor { pub readonly broken: List<Rule> }
+  // allow(slow-guard): There are nine rules, so the test of a longer list fails by its tenth.
   claim every later in 0..@broken.size {
     every earlier in 0..later { @broken[earlier] != @broken[later] }
   }
+
+pub Monitor is Json
 
 pub fn Monitor.new() -> Monitor { Monitor { broken: [] } }
 
@@ -48,6 +55,13 @@ fn Monitor.sees_broken(self, rule: Rule, swing: Swing, impacts: Impacts, is_held
     :out_of_reach => max(left.turns.abs(), right.turns.abs()) >= 3
     :mended => is_down and @broken.has(:over) and swing.chains.is_unwound()
   }
+}
+
+// Whether it has crossed out what it would have, on watching a swing get to these counts.
+pub fn Monitor.could_have_seen(self, counts: Counts) -> Bool {
+  most = max(counts.left.abs(), counts.right.abs())
+  has_been_over = most > 0 or @broken.any(rule => rule is :one_chain | :out_of_reach | :mended)
+  (@broken.has(:over) or not has_been_over) and (@broken.has(:out_of_reach) or most < 3)
 }
 
 pub fn Monitor.remark(self) -> Str {
