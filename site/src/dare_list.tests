@@ -10,13 +10,13 @@ pub fn bests(tab: BrowserTab) -> List<Text> { tab.texts(css(".best")) }
 
 pub fn news(tab: BrowserTab) -> List<Text> { tab.texts(css("[aria-live] > span")) }
 
-// Throws the resting seat level at this speed. The flick is one jump of the pointer, so that the
+// Throws the seat level from here, at this speed. The flick is one jump of the pointer, so that the
 // seat leaves from just where it hangs. A Flick takes a jump after 30 ms at half its speed, and
 // past 7 m/s the pointer has to gain twice as much speed as the seat does.
-pub fn snap(tab: BrowserTab, speed: F64) {
+pub fn snap(tab: BrowserTab, speed: F64, x: F64 = 0.0, y: F64 = 0.543, z: F64 = 0.0) {
   pointer_speed = speed.sign() * max(speed.abs(), 2.0 * speed.abs() - 7.0)
-  start = pixel_of(tab, 0.0, 0.543, 0.0)
-  end = start + (pixel_of(tab, 0.0, 0.543, -pointer_speed * 0.001) - start) * 60.0
+  start = pixel_of(tab, x, y, z)
+  end = start + (pixel_of(tab, x, y, z - pointer_speed * 0.001) - start) * 60.0
   tab.point_at(css(".stage"), start.x - 0.01, start.y)
   tab.pointer_down()
   tab.point_at(css(".stage"), start.x, start.y)

@@ -1,5 +1,6 @@
 // The page's state, and what can be done to it.
 import ./grab { Grab, Grip }
+import ./keeper
 import ./monitor { Monitor }
 import ./noises { Noise }
 import ./physics/playground { Playground }
@@ -9,8 +10,10 @@ import ./picture/camera { Lens, Pixel }
 import ./picture/trail { Trail }
 import ./progress
 
+var opening = keeper.load()
+
 pub var playground = first_playground()
-pub var monitor = Monitor()
+pub var monitor = @opening.monitor
 pub var trail = Trail()
 pub var has_played = false
 pub var grip = Grip.throw
@@ -19,7 +22,7 @@ pub var grip = Grip.throw
 pub var grab: Grab? = none
 
 // The swing that the page opens with.
-fn first_playground() -> Playground { Playground() }
+fn first_playground() -> Playground { Playground(swing: @opening.swing, is_helped: @opening.is_helped) }
 
 // Returns the noises that were made in that time.
 pub fn advance(seconds: F64) -> List<Noise> {
@@ -28,7 +31,10 @@ pub fn advance(seconds: F64) -> List<Noise> {
 
   (before, broken_before) = (@playground.swing, @monitor.broken.size)
   impacts = @playground.advance(seconds)
-  @monitor.watch(@playground.swing, impacts, @playground.hand is not none)
+
+  // A swing that has come back hangs differently from how it was left, which isn't the player's doing.
+  if @has_played { @monitor.watch(@playground.swing, impacts, @playground.hand is not none) }
+  keeper.keep_up(@playground, @monitor)
   @trail.follow(@playground.swing.seat, seconds)
   var heard = noises.between(before, @playground.swing, impacts)
   if @monitor.broken.size > broken_before { heard.push(:whistle) }
@@ -48,6 +54,7 @@ pub fn start_over() {
   @trail = Trail()
   @grab = none
   progress.clear_news()
+  keeper.keep(@playground, @monitor)
 }
 
 pub fn choose_grip(chosen: Grip) {
@@ -63,6 +70,7 @@ pub fn catch_seat(lens: Lens, pointer: Pixel) {
   @playground.hold(caught.hand())
   @grab = caught
   @has_played = true
+  keeper.keep(@playground, @monitor)
 }
 
 pub fn move_hand(lens: Lens, pointer: Pixel, is_sideways: Bool) {
@@ -82,6 +90,7 @@ pub fn throw_seat(lens: Lens, speed: Pixel) {
   @playground.let_go(held.throw_velocity(@playground.swing, lens, speed))
   @grab = none
   progress.begin_throw()
+  keeper.keep(@playground, @monitor)
 }
 
 pub fn drop_seat() {
@@ -90,6 +99,7 @@ pub fn drop_seat() {
   if @grab.take() is none { return }
   @playground.let_go(none)
   progress.begin_throw()
+  keeper.keep(@playground, @monitor)
 }
 
 pub fn perform(stunt: Stunt) {
@@ -100,4 +110,5 @@ pub fn perform(stunt: Stunt) {
   @playground.perform(stunt)
   @has_played = true
   progress.clear_news()
+  keeper.keep(@playground, @monitor)
 }

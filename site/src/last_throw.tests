@@ -7,7 +7,7 @@ with test_tabs
 // The speed, the highest point, the left and right changes, and the fastest spin.
 pub fn figures(tab: BrowserTab) -> List<Text> { tab.texts(css(".report dd")) }
 
-fn fairness(tab: BrowserTab) -> Text { tab.texts(css(".fairness")).join("") }
+pub fn fairness(tab: BrowserTab) -> Text { tab.texts(css(".fairness")).join("") }
 
 test "a button's throw is reported as helped, until Unwind has finished and until Start over" {
   set_time_limit(120s)

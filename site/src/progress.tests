@@ -5,13 +5,13 @@ import ./last_throw { figures }
 
 with test_tabs
 
-fn reload(tab: BrowserTab) {
+pub fn reload(tab: BrowserTab) {
   tab.reload()
   tab.set_frame_rate(12)
   wait(200ms)
 }
 
-fn forget_in(tab: BrowserTab, answer: Str = "Forget them") {
+pub fn forget_in(tab: BrowserTab, answer: Str = "Forget them") {
   tab.click("Forget my dares")
   tab.click(answer)
 }
@@ -24,11 +24,12 @@ test "two tabs keep each other's dares through a reload, until they're forgotten
   throw_afresh(first, 11.0)
   throw_afresh(second, -11.0)
   expect news(first) == ["Dare done: Over"] and news(second) == ["Dare done: Backward"]
+  last_sign = second.texts(css("s"))
   for tab in [first, second] {
     expect done(tab) == ["Over", "Backward"]
     reload(tab)
     expect done(tab) == ["Over", "Backward"] and tab.is_visible("2 of 8 done")
-    expect wraps(tab) == ["0 wraps", "0 wraps"] and tab.is_visible("0 of 9 broken")
+    expect wraps(tab) == ["−1 wrap", "−1 wrap"] and tab.texts(css("s")) == last_sign
     expect figures(tab) == [] and news(tab) == []
   }
 

@@ -35,11 +35,11 @@ pub type Playground {
   // Only the passing of time moves the seat or changes a count.
   claim every method except [advance, step] { is_unmoved(old @swing, @swing) }
 
-pub fn Playground.new(swing: Swing = Swing {}) -> Playground {
+pub fn Playground.new(swing: Swing = Swing {}, is_helped: Bool = false) -> Playground {
   require swing.is_possible()
-  claim identical(result.swing, swing)
+  claim identical(result.swing, swing) and result.is_helped == is_helped
 
-  Playground { swing, droops: [Droop(swing, :left), Droop(swing, :right)] }
+  Playground { swing, is_helped, droops: [Droop(swing, :left), Droop(swing, :right)] }
 }
 
 pub fn Playground.droop(self, side: Side) -> read Droop { @droops[Int(side)] }

@@ -1,0 +1,179 @@
+import test_tabs { BrowserTab, becomes_true, css, open_blank_tab, wait }
+import ./app { carry_to, catch_resting_seat, shows_seat_at }
+import ./dare_list { done, news, open_still, snap }
+import ./gauges { wraps }
+import ./kept { kept_text }
+import ./last_throw { fairness, figures }
+import ./progress { forget_in, reload }
+
+with test_tabs
+
+fn counts(tab: BrowserTab) -> List<Text> { tab.texts(css(".count strong")) }
+
+fn hanging(tab: BrowserTab) -> List<Text> { tab.texts(css(".hanging dd")) }
+
+fn crossed_out(tab: BrowserTab) -> List<Text> { tab.texts(css("s")) }
+
+// The rules that are crossed out, and the monitor's remark.
+fn sign(tab: BrowserTab) -> List<Text> { crossed_out(tab) + tab.texts(css("header p")) }
+
+const clean_sign: List<Text> = ["Nobody’s watching. Go on."]
+
+fn throw(tab: BrowserTab, speed: F64) {
+  snap(tab, speed)
+  wait(4s)
+}
+
+fn open_with(swing: Str) -> BrowserTab {
+  tab = open_blank_tab()
+  tab.store(:local, "swing", swing)
+  tab.visit("/")
+  tab.set_frame_rate(12)
+  tab.set_reduced_motion(true)
+  wait(200ms)
+  tab
+}
+
+// Two wraps lift the seat to 123 cm. It hangs under the coils, which have crept 9.6 cm toward the
+// tower, and leave the bar 5.7 cm behind its axis.
+test "two wraps and the sign come back after each reload, and the wraps can be put back" {
+  set_time_limit(120s)
+  tab = open_still()
+  throw(tab, 13.5)
+  wait(6s)
+  left = sign(tab)
+  expect left.has("No throwing it over the bar") and figures(tab) != []
+  for _ in 0..2 {
+    reload(tab)
+    wait(1s)
+    expect counts(tab) == ["+2", "+2"] and hanging(tab) == ["117 cm", "117 cm"]
+    expect tab.texts(css(".wrapped dd")) == ["63 cm", "63 cm"]
+    expect shows_seat_at(tab, -0.096, 1.23, 0.057)
+    expect tab.color_at(css(".swing"), 130.0, 140.0).a == 255
+    expect sign(tab) == left and figures(tab) == [] and fairness(tab) == ""
+  }
+
+  snap(tab, -14.0, x: -0.096, y: 1.23, z: 0.057)
+  wait(4s)
+  expect figures(tab)[0] == "14.0 m/s" and figures(tab)[2..4] == ["−2", "−2"]
+  expect counts(tab) == ["0", "0"]
+  expect news(tab) == ["Dare done: Backward", "Dare done: Put it back"]
+}
+
+test "one wrapped chain comes back in a new tab, and Unwind gives all of its length back" {
+  set_time_limit(120s)
+  first = open_still()
+  catch_resting_seat(first)
+  first.key_down("shift")
+  carry_to(first, -0.5, 0.62, 0.0)
+  first.key_up("shift")
+  first.pointer_up()
+  snap(first, 11.0, x: -0.5, y: 0.62)
+  wait(6s)
+  first.close()
+  tab = open_still()
+  expect counts(tab) == ["+1", "0"] and hanging(tab) == ["153 cm", "180 cm"]
+  expect not crossed_out(tab).has("Do not unwind it yourself")
+  tab.click("Unwind")
+  expect becomes_true(15s, () => tab.count(css(".running")) == 0)
+  expect hanging(tab) == ["180 cm", "180 cm"] and crossed_out(tab).has("Do not unwind it yourself")
+}
+
+test "forgetting the dares leaves the swing and the sign, and Start over's new swing is kept" {
+  set_time_limit(120s)
+  tab = open_still()
+  throw(tab, -11.0)
+  expect done(tab) == ["Backward"]
+  forget_in(tab)
+  reload(tab)
+  expect counts(tab) == ["−1", "−1"] and crossed_out(tab).has("No throwing it over the bar")
+  expect done(tab) == []
+  tab.click("Start over")
+  reload(tab)
+  expect counts(tab) == ["0", "0"] and sign(tab) == clean_sign
+}
+
+test "a kept swing that's nonsense or has 40 wraps gives a new one, and costs no dare" {
+  set_time_limit(120s)
+  first = open_still()
+  throw(first, 11.0)
+  sound = first.stored(:local, "swing") else panic("it wasn't kept")
+  first.close()
+  forty = sound.replace(`"left":1,"right":1`, `"left":40,"right":40`)
+  expect forty != sound
+  tab = open_with(each<Text>("\{oops", forty))
+  expect counts(tab) == ["0", "0"] and sign(tab) == clean_sign and done(tab) == ["Over"]
+  throw(tab, -11.0)
+  reload(tab)
+  expect counts(tab) == ["−1", "−1"] and done(tab) == ["Over", "Backward"]
+}
+
+// A browser has room for 5,242,880 characters in all.
+test "a damaged swing that fills the browser's storage gives way to the dares" {
+  set_time_limit(120s)
+  tab = open_with("?".repeat(5_242_870))
+  throw(tab, 11.0)
+  reload(tab)
+  expect counts(tab) == ["+1", "+1"] and done(tab) == ["Over"]
+}
+
+test "dares from before swings were kept are still there" {
+  tab = open_blank_tab()
+  tab.store(:local, "dares", `{"edition":2,"feats":{"bests":[["over",0],["dizzy",174]]}}`)
+  tab.visit("/")
+  expect done(tab) == ["Over", "Dizzy"] and counts(tab) == ["0", "0"]
+}
+
+test "a reload in mid-throw keeps the counts of that moment, and the throw earns no more" {
+  set_time_limit(120s)
+  tab = open_still()
+  snap(tab, 13.5)
+  expect becomes_true(2s, () => counts(tab) == ["+1", "+1"])
+  (left, earned) = (sign(tab), done(tab))
+  reload(tab)
+  wait(3s)
+  expect counts(tab) == ["+1", "+1"] and sign(tab) == left and done(tab) == earned
+}
+
+test "a reload ends a stunt and takes out its twist, but the swing is still helped" {
+  set_time_limit(120s)
+  tab = open_still()
+  tab.click("Wind up")
+  wait(2s)
+  expect hanging(tab) != ["180 cm", "180 cm"] and tab.count(css(".running")) == 1
+  reload(tab)
+  expect hanging(tab) == ["180 cm", "180 cm"] and tab.count(css(".running")) == 0
+  expect crossed_out(tab) == ["No twisting the chains"]
+  expect fairness(tab).starts_with("The swing is helped")
+  throw(tab, 11.0)
+  expect counts(tab) == ["+1", "+1"] and done(tab) == []
+  tab.click("Unwind")
+  expect becomes_true(15s, () => tab.count(css(".running")) == 0)
+  reload(tab)
+  expect fairness(tab) == ""
+}
+
+// These were left with one chain just over, and with the wraps taken off a twisted swing.
+test "the monitor doesn't notice how the swing has come back until it's played with" {
+  (wraps, rule) = each((1, "Especially not just one chain"), (0, "Do not unwind it yourself"))
+  tab = open_with(kept_text(wraps, 0, `"over"`))
+  wait(1s)
+  expect sign(tab) == ["No throwing it over the bar", "“Who did that?”"]
+  tab.click("Push")
+  wait(200ms)
+  expect crossed_out(tab).has(rule)
+}
+
+test "the page plays on if the swing can't be saved, and keeps it once it can" {
+  set_time_limit(120s)
+  tab = open_still()
+  tab.set_storage_full(true)
+  tab.click("Hurl")
+  wait(3s)
+  expect counts(tab) == ["+1", "+1"] and tab.stored(:local, "swing") is none
+  tab.click("Hurl")
+  tab.set_storage_full(false)
+  wait(4s)
+  reload(tab)
+  expect counts(tab) == ["+2", "+2"]
+}
