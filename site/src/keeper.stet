@@ -9,23 +9,32 @@ const swing_key = "swing"
 
 var tab_id = page.uuid()
 
-// What this tab last tried to save. It's none until the tab has been played with.
-var latest: Kept? = none
+// What this tab last tried to save, and what the browser held after that.
+data Save { kept: Kept, stored: Text? }
+
+// This is none until the tab has been played with.
+var latest: Save? = none
+
+fn read() -> Text? { Storage.get(:local, swing_key) }
 
 pub fn load() -> Opening {
-  text = Storage.get(:local, swing_key) else return Opening {}
+  text = read() else return Opening {}
   kept.restore(text) else Opening {}
 }
 
 // The swing has just been played with, so it's now the one that's kept.
 pub fn keep(playground: Playground, monitor: Monitor) {
   now = Kept(playground, monitor, @tab_id)
-  @latest = now
-  _ = Storage.set(:local, swing_key, json.encode(now))
+  text = json.encode(now)
+  is_saved = Storage.set(:local, swing_key, text)
+  @latest = Save { kept: now, stored: if is_saved { text } else { read() } }
 }
 
 // A phone can drop a tab with no warning, so each change is saved in the frame that it happens.
 pub fn keep_up(playground: Playground, monitor: Monitor) {
   before = @latest else return
-  if Kept(playground, monitor, @tab_id) != before { keep(playground, monitor) }
+  if Kept(playground, monitor, @tab_id) == before.kept { return }
+
+  // A seat that's still flying mustn't overwrite a swing that has been played with since.
+  if read() == before.stored { keep(playground, monitor) } else { @latest = none }
 }

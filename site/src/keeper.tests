@@ -177,3 +177,66 @@ test "the page plays on if the swing can't be saved, and keeps it once it can" {
   reload(tab)
   expect counts(tab) == ["+2", "+2"]
 }
+
+test "each open tab keeps its own swing, and a new one opens with the last that was played with" {
+  set_time_limit(180s)
+  (first, second) = (open_still(), open_still())
+  throw(first, 11.0)
+  expect counts(second) == ["0", "0"] and sign(second) == clean_sign
+  throw(second, -11.0)
+  expect counts(first) == ["+1", "+1"]
+
+  // None of this is playing with the swing.
+  first.press("3")
+  first.press("left")
+  first.click("Sound")
+  first.hide()
+  first.show()
+  wait(200ms)
+  first.close()
+  third = open_still()
+  expect counts(third) == ["−1", "−1"] and done(third) == ["Over", "Backward"]
+}
+
+// When Start over is pressed, both tabs have no wraps and a clean sign.
+test "a seat that flies on doesn't overwrite a tab that's played with later, until it's played again" {
+  set_time_limit(180s)
+  (first, second) = (open_still(), open_still())
+  snap(first, 11.0)
+  second.click("Start over")
+  wait(3s)
+  reload(second)
+  expect counts(first) == ["+1", "+1"]
+    and counts(second) == ["0", "0"]
+    and sign(second) == clean_sign
+  first.click("Push")
+  reload(second)
+  expect counts(second) == ["+1", "+1"]
+}
+
+test "of two seats in the air, the later throw's is kept, though the other goes over last" {
+  set_time_limit(180s)
+  (first, second) = (open_still(), open_still())
+  snap(first, 13.5)
+  snap(second, -11.0)
+  first.hide()
+  wait(3s)
+  first.show()
+  wait(3s)
+  expect counts(first) == ["+2", "+2"]
+  reload(first)
+  expect counts(first) == ["−1", "−1"]
+}
+
+test "catching the seat is playing with it, and opening a tab isn't" {
+  set_time_limit(180s)
+  (first, second) = (open_still(), open_still())
+  snap(first, 11.0)
+  third = open_still()
+  wait(2s)
+  reload(third)
+  expect counts(third) == ["+1", "+1"]
+  catch_resting_seat(second)
+  reload(third)
+  expect counts(third) == ["0", "0"]
+}
