@@ -3,10 +3,13 @@ import ./controls { Controls }
 import ./dare_list { DareList }
 import ./game
 import ./gauges { Gauges }
+import ./keeper
 import ./last_throw { LastThrow }
 import ./physics/playground { Playground }
+import ./physics/resting
 import ./progress
 import ./rules/book { Book }
+import ./rules/winding { Winding }
 import ./sign { Sign }
 import ./sound
 import ./stage { Stage }
@@ -14,6 +17,11 @@ import ./stage { Stage }
 // Hanging a new swing clears the counts, so only the page's opening and Start over may do it.
 claim never uses Playground.new except [game.first_playground, game.start_over]
 claim never uses game.start_over except [sign.Sign]
+
+// Counts are given outright only to the swing that the page opens with.
+claim never uses Winding.resumed except [resting.hang]
+claim never uses resting.hang except [keeper.load]
+claim never uses keeper.load except [game.first_opening]
 
 // The dares are forgotten only when the player has said yes to that.
 claim never uses Book.forget except [progress.forget]

@@ -1,6 +1,7 @@
 // The page's state, and what can be done to it.
 import ./grab { Grab, Grip }
 import ./keeper
+import ./kept { Opening }
 import ./monitor { Monitor }
 import ./noises { Noise }
 import ./physics/playground { Playground }
@@ -10,7 +11,7 @@ import ./picture/camera { Lens, Pixel }
 import ./picture/trail { Trail }
 import ./progress
 
-var opening = keeper.load()
+var opening = first_opening()
 
 pub var playground = first_playground()
 pub var monitor = @opening.monitor
@@ -21,8 +22,15 @@ pub var grip = Grip.throw
 // The pointer's hold on the seat, while it has one.
 pub var grab: Grab? = none
 
-// The swing that the page opens with.
-fn first_playground() -> Playground { Playground(swing: @opening.swing, is_helped: @opening.is_helped) }
+// A claim can't name a var's first value, so these two give it something to name.
+fn first_opening() -> Opening { keeper.load() }
+
+fn first_playground() -> Playground {
+  Playground(swing: @opening.swing, is_helped: @opening.is_helped)
+}
+
+// The prover needs an example, to know that a Playground's claims can be met.
+pub spec fn example_playground() -> Playground { Playground() }
 
 // Returns the noises that were made in that time.
 pub fn advance(seconds: F64) -> List<Noise> {
@@ -32,8 +40,12 @@ pub fn advance(seconds: F64) -> List<Noise> {
   (before, broken_before) = (@playground.swing, @monitor.broken.size)
   impacts = @playground.advance(seconds)
 
-  // A swing that has come back hangs differently from how it was left, which isn't the player's doing.
-  if @has_played { @monitor.watch(@playground.swing, impacts, @playground.hand is not none) }
+  // A swing that has come back hangs differently from how it was left, which isn't the player's
+  // doing.
+  if @has_played {
+    @monitor.watch(@playground.swing, impacts, @playground.hand is not none)
+  }
+
   keeper.keep_up(@playground, @monitor)
   @trail.follow(@playground.swing.seat, seconds)
   var heard = noises.between(before, @playground.swing, impacts)

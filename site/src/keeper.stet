@@ -18,12 +18,17 @@ var latest: Save? = none
 fn read() -> Text? { Storage.get(:local, swing_key) }
 
 pub fn load() -> Opening {
-  text = read() else return Opening {}
-  kept.restore(text) else Opening {}
+  // Opening a tab changes nothing that's saved.
+  claim never uses Storage.set
+
+  text = read() else return Opening()
+  kept.restore(text) else Opening()
 }
 
 // The swing has just been played with, so it's now the one that's kept.
 pub fn keep(playground: Playground, monitor: Monitor) {
+  claim before Storage.set(_, written, _) { written != "dares" }
+
   now = Kept(playground, monitor, @tab_id)
   text = json.encode(now)
   is_saved = Storage.set(:local, swing_key, text)
@@ -32,6 +37,9 @@ pub fn keep(playground: Playground, monitor: Monitor) {
 
 // A phone can drop a tab with no warning, so each change is saved in the frame that it happens.
 pub fn keep_up(playground: Playground, monitor: Monitor) {
+  claim if old @latest is none { keep never called }
+  claim never uses Storage.set except [keep]
+
   before = @latest else return
   if Kept(playground, monitor, @tab_id) == before.kept { return }
 

@@ -1,7 +1,6 @@
 import test_tabs { BrowserTab, becomes_true, css, open_blank_tab, wait }
 import ./app { carry_to, catch_resting_seat, shows_seat_at }
 import ./dare_list { done, news, open_still, snap }
-import ./gauges { wraps }
 import ./kept { kept_text }
 import ./last_throw { fairness, figures }
 import ./progress { forget_in, reload }

@@ -21,7 +21,7 @@ test "a kept swing gives each chain's count, the rules in the order broken, and 
   expect opening.monitor.remark() == Rule.high.remark
 }
 
-expect restore(kept_text(0, 0, "")) == Opening {}
+expect restore(kept_text(0, 0, "")) == Opening()
 expect restore(kept_text(0, 0, `"over","mended"`)) is not none
 expect restore(kept_text(2, -2, `"over"`)) is not none
 expect restore(kept_text(-5, 5, `"over","out_of_reach"`)) is not none

@@ -34,6 +34,10 @@ pub Monitor is Json
 pub fn Monitor.new() -> Monitor { Monitor { broken: [] } }
 
 pub fn Monitor.watch(edit self, swing: Swing, impacts: Impacts, is_held: Bool) {
+  // A rule stays crossed out, and the whistle, which blows when the list grows, isn't for an old
+  // one.
+  claim @broken.size >= old @broken.size and @broken[..old @broken.size] == old @broken
+
   for rule in Rule.all {
     if not @broken.has(rule) and @sees_broken(rule, swing, impacts, is_held) { @broken.push(rule) }
   }

@@ -38,6 +38,7 @@ pub type Playground {
 pub fn Playground.new(swing: Swing = Swing {}, is_helped: Bool = false) -> Playground {
   require swing.is_possible()
   claim identical(result.swing, swing) and result.is_helped == is_helped
+  claim result.hand is none and result.performance is none and result.flight is none
 
   Playground { swing, is_helped, droops: [Droop(swing, :left), Droop(swing, :right)] }
 }

@@ -47,7 +47,9 @@ pub fn Impacts.or_harder(self, other: Impacts) -> Impacts {
 
 pub data Swing { seat: Seat = Seat {}, chains: Chains = Chains {} }
 
-pub fn Swing.counts(self) -> Counts { Counts { left: @chains.left.turns, right: @chains.right.turns } }
+pub fn Swing.counts(self) -> Counts {
+  Counts { left: @chains.left.turns, right: @chains.right.turns }
+}
 
 fn Swing.ends(self) -> Ends { Ends(@chains, @seat) }
 
