@@ -181,6 +181,14 @@ wrapped swing has never been over the bar.
   unless that tab has forgotten them since. Ones from before a forgetting are ignored, and the page
   forgets only after a yes to its question. Passing them from the throw to the list, noting which
   forgetting a throw came after, and saving them are only tested.
+- A kept swing is restored whole or not at all. If it is, it has exactly the counts, the crossed-out
+  rules and the help that were saved, and no turn of twist. One with more than five wraps never is.
+  That the seat has settled with those counts, within its chains' reach, is checked each time that it's
+  hung. That every real swing is restored, and that the page saves the latest one and shows what it
+  has restored, is only tested.
+- Only the page's opening gives a swing counts outright. Loading the swing saves nothing, and saving
+  it never writes over the dares. Which tab's swing is kept is only tested.
+- Watching the swing takes no rule off the sign, and crosses none out twice.
 
 ### Checked at every step
 
@@ -216,6 +224,11 @@ to finish. Judging the passes in between, and the check's measurements, are only
 - That each dare can be done with a mouse, and with one finger on a phone.
 - Two tabs, reloads, forgetting in mid-throw, and storage that's full or unreadable. What's put in the
   live region is tested, but no screen reader has been tried.
+- That all 121 pairs of counts from −5 to +5 come back hanging still, that Unwind then frees those that
+  are up to seven apart, and that no haul or flick gives a chain a sixth wrap.
+- That a swing that's left at any moment of random play comes back, and that a damaged one is refused
+  or can be played. On the page: reloads in mid-throw and mid-stunt, seats that fly in two tabs at once,
+  storage that's full, and a damaged swing that fills it.
 - The page: its figures, the seat's place on the canvas, the sign, the keys, touch, interrupted
   gestures and a phone's layout. Which noises are made is tested, but not how they sound.
 
@@ -240,7 +253,8 @@ button or the pointer takes hold of it. Under four wraps, most of a turn of twis
 hurl the other way frees that, and so does Unwind, which freed the seat after each of about 40,000
 sessions of rough random play. It can't free counts that are eight or more apart, such as +4 and −4.
 A player can get there on purpose, by leading the seat round the free end again and again so that one
-chain goes over without the other. Start over always works.
+chain goes over without the other. Such a swing comes back like any other, and Unwind still can't free
+it. Start over always works.
 
 A hard throw can also leave the seat lying on the bar, with a hook above it, so that it never comes
 down. A throw button usually lifts it off first, but may take a chain over the bar in doing so.
@@ -252,18 +266,26 @@ its report ends at +1 and +1. That was 3 of 720 flicks in a sweep, all with Shov
 If a tab has failed to save its dares and another tab then saves some, the first can't save them again
 until it's reloaded, and goes on saying so.
 
+A browser has no lock on its storage. So if two tabs save their swings within a few milliseconds, the
+one that's kept may be the wrong one, until either is next played with. A browser that's killed
+outright can lose its last minute of saves.
+
 ## The code
 
 Everything is in site/src.
 
 - **rules/** counts turns, shares out length and judges the dares, in whole numbers.
 - **physics/** hangs a rigid seat from that length, 480 steps a second. It has the hand and the
-  stunts too, flight.stet, which follows a throw, and referee.tests, which judges each step in the tests.
+  stunts too, flight.stet, which follows a throw, resting.stet, which hangs a kept swing, and
+  referee.tests, which judges each step in the tests.
 - **picture/** has the camera, and paints the park and the swing.
-- game.stet holds the state, and progress.stet the saved dares. stage, screen, controls, gauges,
-  last_throw, dare_list, sign and sound make the page.
+- game.stet holds the state, and progress.stet the saved dares. kept.stet says what's kept of a swing,
+  and keeper.stet when it's saved. stage, screen, controls, gauges, last_throw, dare_list, sign and
+  sound make the page.
 
 The page uses Stet's look, icons, shortcuts, dialog, storage, extra/gestures and extra/space. It leaves
 out toasts, since one throw can break three rules or earn three dares, and their notices would cover
 the swing or its report. The dares are a checklist with nothing to sort, so they aren't a data_table.
 The camera's keys are shortcuts, since gestures.key ignores a key while a button has the focus.
+The swing is kept with plain Storage and not in a slot. A slot follows the other tabs, and sets aside a
+copy of what it can't read, which could take the room that the dares need.
