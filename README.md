@@ -142,53 +142,67 @@ wrapped swing has never been over the bar.
 
 ### Proved
 
-- Only a step of the motion moves the seat or changes a count. Taking hold, letting go and pressing
-  a trick's button don't, and a frame is nothing but whole steps from the latest swing. Only the sign
-  can call for Start over. A function that's added to game.stet needs a claim of its own for this to
-  stay true, and what the page draws is only tested.
-- In each step, whatever the hand or a stunt does, a chain's count changes by one if its hook's
-  straight move passes over the bar's axis, with the sign of that direction, and otherwise stays the
-  same. The one exception is an unwrapped chain that leans past the free end, which stays unwrapped.
-  No chain leans that far while its hook is alongside the bar. Working out where the hook is, and
-  which chains or braids beyond the end lean far enough, is only tested.
-- Swinging underneath never counts, and nor does rising on one side and falling back. Apart from
-  that exception, a move back counts as the opposite of the move there.
-- In each step the twist follows the seat, whatever the wraps are. It's read at one or more points
-  along the move, ending where the seat does, and its count changes by the crossings between those
-  readings. Taking a reading, and taking enough of them not to miss a turn, is only tested.
+The motion goes in *steps*, 480 to the second. The proofs are about the rules for each step, and take
+its measurements on trust. So these are only tested: how the seat moves; measuring where a hook is, the
+angle within a turn, and a throw's speed, height and spin; and all that the page draws and shows.
+
+**Counts**
+
+- Apart from Start over and opening the page, only a step moves the seat or changes a count. Taking
+  hold, letting go and pressing a stunt button don't.
+- Whatever the hand or a stunt does, a chain's count changes by one when its hook passes over the bar's
+  axis, up for forward and down for backward, and at no other time. So swinging underneath never
+  counts, nor does rising and falling back, and going back over undoes a pass.
+- The one exception is an unwrapped chain that leans past the free end, which stays unwrapped. That
+  can't happen while its hook is alongside the bar. Which chains lean far enough is only tested.
+- The twist is read at every step, whatever the wraps are, and its count follows the readings. That
+  they're close enough together not to miss a turn is only tested.
+
+**Lengths**
+
 - A chain's hanging, wrapped and twisted lengths are never negative, and add up to exactly 180 cm,
   also when they're rounded for the page.
-- Winding further never lengthens a chain, and each further turn costs the same until it runs out:
-  36 cm for a wrap and 7 cm for a twist. Measuring the angle within a turn is only tested.
+- Winding further never lengthens a chain. After the first, each wrap costs 36 cm and each turn of
+  twist 7 cm, until the chain runs out.
 - A chain that has no wraps, isn't crossed with the other and is below the bar hangs in full,
   whatever was done to it before.
-- Unless it's interrupted, Unwind holds on until both wrap counts and the twist's are zero, or until
-  it gives up after 25 seconds. That it gets there in time is only tested.
-- Unless it's interrupted, a throw button lets go within four seconds, and only by throwing, whatever
-  state the swing is in. How hard it throws, and where the seat goes, is only tested.
+
+**Buttons**
+
+- Unless it's interrupted, Unwind doesn't let go until every wrap and twist is out, or 25 seconds have
+  passed. That it frees the swing isn't proved, and it doesn't always: see Limits.
+- Unless it's interrupted, a throw button throws the seat within four seconds, whatever state the swing
+  is in. How hard it throws, and where the seat goes, is only tested.
+- A stunt makes the swing helped. Short of Start over, the help ends just when Unwind finishes within
+  its 25 seconds, with every wrap and twist out.
+
+**Reports, dares and the sign**
+
 - While a throw is in the air, its report's changes are exactly what the counts have done since the
-  release, and its height and spin are the greatest that any step has measured. It's followed step by
-  step, and not by the frame. Nothing that happens while the seat is held changes a report or what it
-  earned. Measuring the speed, the height and the spin is only tested.
-- A throw that's let go on a helped swing, or with a hook above the bar, earns nothing. Any other
-  starts with nothing, and gains just the dares and bests that its report meets at the steps when both
-  hooks are below the bar. What each dare asks for is only tested, except that one about wraps needs a
-  count to change, Lopsided needs the two to change differently, and So close and Just enough need a
-  low start. Telling a low start, the grip and whether a hook is below the bar is only tested too.
-- A stunt makes the swing helped, and on that swing it wears off just when Unwind finishes within its
-  25 seconds, with every wrap and twist out.
-- Adding a throw's dares, or another tab's, makes none up. It loses none and makes no best worse,
-  unless that tab has forgotten them since. Ones from before a forgetting are ignored, and the page
-  forgets only after a yes to its question. Passing them from the throw to the list, noting which
-  forgetting a throw came after, and saving them are only tested.
-- A kept swing is restored whole or not at all. If it is, it has exactly the counts, the crossed-out
-  rules and the help that were saved, and no turn of twist. One with more than five wraps never is.
-  That the seat has settled with those counts, within its chains' reach, is checked each time that it's
-  hung. That every real swing is restored, and that the page saves the latest one and shows what it
-  has restored, is only tested.
-- Only the page's opening gives a swing counts outright. Loading the swing saves nothing, and saving
-  it never writes over the dares. Which tab's swing is kept is only tested.
-- Watching the swing takes no rule off the sign, and crosses none out twice.
+  release, and its height and spin are the greatest at any step. Nothing that happens while the seat
+  is held changes a report, or what it earned.
+- A throw earns nothing if it's let go on a helped swing, or with a hook above the bar. Any other earns
+  just the dares and bests that its report meets while both hooks are below the bar.
+- What each dare asks for, and which figure is its best, is only tested, apart from three things. No
+  dare but So close or Dizzy is earned with both counts unchanged, Lopsided needs the two to change
+  differently, and So close and Just enough need a low start.
+- Adding a throw's dares to the list, or another tab's, makes none up, loses none and makes no best
+  worse, unless that tab has forgotten them since. Dares from before a forgetting are ignored, and
+  Forget my dares acts only after a yes. That the page adds the right dares, saves them, and loses them
+  in no other way is only tested.
+- The monitor never takes back a rule that it has crossed out, or crosses one out twice. When it
+  crosses one out is only tested.
+
+**Coming back**
+
+- A kept swing is restored whole or not at all: with exactly the counts, the crossed-out rules and the
+  help that were saved, and no turn of twist. One with more than five wraps is never restored. That the
+  seat has settled with those counts, within its chains' reach, is checked each time that it's hung.
+- That every real swing is restored, that the page saves the latest one and opens with it, and which
+  tab's is kept, are only tested.
+- Of rule 5, it's proved only that loading the swing saves nothing, and that saving it never writes
+  over the dares. That damage never stops the page is only tested. In storage that's nearly full, the
+  swing can take the room that a new dare needs, which is a bug in REVIEWS.md.
 
 ### Checked at every step
 
@@ -282,6 +296,9 @@ Everything is in site/src.
 - game.stet holds the state, and progress.stet the saved dares. kept.stet says what's kept of a swing,
   and keeper.stet when it's saved. stage, screen, controls, gauges, last_throw, dare_list, sign and
   sound make the page.
+
+A function that's added to game.stet needs a claim of its own, for it to stay proved that only a step
+moves the seat or changes a count.
 
 The page uses Stet's look, icons, shortcuts, dialog, storage, extra/gestures and extra/space. It leaves
 out toasts, since one throw can break three rules or earn three dares, and their notices would cover
