@@ -143,8 +143,9 @@ wrapped swing has never been over the bar.
 ### Proved
 
 The motion goes in *steps*, 480 to the second. The proofs are about the rules for each step, and take
-its measurements on trust. So these are only tested: how the seat moves; measuring where a hook is, the
-angle within a turn, and a throw's speed, height and spin; and all that the page draws and shows.
+its measurements on trust: where a hook is, the angle within a turn, whether a start is low, which grip
+let go, and a throw's speed, height and spin. Those are only tested, and so are how the seat moves and
+all that the page draws and shows.
 
 **Counts**
 
