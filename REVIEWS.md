@@ -69,3 +69,79 @@ Two bugs were found. Both break a "must hold" of the ticket about coming back, a
   doesn't show it, or after a chain went over and back. That's within the rules as they're written.
 
 No other browser, real phone or screen reader was tried, and nothing was listened to.
+
+## 2027-01-09, a second look, at eb49bdb
+
+This one looked where the first didn't: twisting a lopsided swing, leaving the swing alone for minutes,
+sleeping tabs, and the browser's display settings. Four more bugs were found, and each was seen in the
+built page in Chromium. The program hasn't changed since the review above, so its two still stand.
+
+### Bugs
+
+**1. On a swing whose counts are two apart, twisted chains can stay twisted, and never spin the seat back.**
+
+- *Input.* From a new swing, press Hurl crooked twice, which gives +2 and 0, and then Wind up. For a
+  worse case, press Hurl crooked twice and Hurl back twice, which gives 0 and −2, and then Wind up.
+  Leave six seconds after each press.
+- *Right answer.* The twist runs out, and gives its length back. SPEC.md says that twisted chains "spin
+  it one way and then the other". README.md's limits allow only a wedge at the bar, and here the seat
+  hangs in the open, more than a meter below it.
+- *What it did.* The first stopped at 1.4 turns, with 6 cm of each chain twisted. The second lost less
+  than one turn, and stopped at 5.4, with 34 cm of each chain twisted. Both showed 0 rpm, and were the
+  same two minutes later. Unwind freed both.
+- *Where else.* In the physics alone, Wind up also leaves 1.4 turns or more for good at −2 and 0, 0 and
+  +2, 0 and ±3, +1 and +3, and −1 and −3. That's 8 of the 51 pairs that were tried, in all.
+
+**2. A seat that has come to rest on counts that are one apart starts turning by itself, and never stops.**
+
+- *Input.* From a new swing, press Hurl crooked once, and watch for five minutes.
+- *Right answer.* It settles and stays still, as a level swing does. Nothing is pushing it, and README.md
+  says that a free swing doesn't gain noticeable energy.
+- *What it did.* After a minute it had all but stopped, at 1 rpm. Then it began to turn to and fro: 12 rpm
+  at three minutes, and 25 rpm from five minutes on. In the physics alone that's 45° each way, and it's
+  the same after half an hour. Hurl crooked and then Hurl reaches 31 rpm in under four minutes. A swing
+  that comes back at +4 and +3 shows 0 rpm for two minutes and then rises to 28, without ever being touched.
+
+**3. Waking an old tab can wipe the dares that were earned since the site's data was cleared.**
+
+- *Input.* In tab A, press Forget my dares and say yes. Let the browser freeze that tab, or go from it to
+  another page. Clear the site's data. Open tab B, and throw the seat forward at 11 m/s, which earns and
+  saves Over. Wake tab A, or press Back in it. The freezing and clearing were done through DevTools.
+- *Right answer.* Over is still done. README.md says that only Forget my dares takes any away, and Over
+  was earned after the only press of it.
+- *What it did.* Within a second, Over was gone from tab B and from storage, with no warning. It takes all
+  of those steps: if tab A is awake when the data is cleared, nothing is lost.
+
+**4. With high-contrast colors, the sign never shows a rule crossed out.**
+
+- *Input.* Turn on forced colors, as Windows' contrast themes do, light or dark. In DevTools it's
+  "Emulate CSS media feature forced-colors". Press Hurl.
+- *Right answer.* The three rules that it breaks are crossed out, or marked in some other way.
+- *What it did.* The sign said "3 of 9 broken", but all nine rules looked the same, with no line and no
+  change of color. The chains' length bars were blank too, though their figures could be read.
+
+### For the owner to decide
+
+- **Is the limit about jams still acceptable, now that it's wider than README.md says?** That gives a hard
+  throw by hand, or most of a turn of twist. But the buttons do it too: Hurl three times, Wind up and Hurl,
+  six seconds apart, stuck at +4 and +4 with 1.9 turns, four times out of four. Hurl back freed it. Of 785
+  random sessions, 31 ended with a twist stuck near the bar, and 22 of those had between 1.9 and 12 turns.
+- **May the title hide the bar on a small phone?** At 375 by 553, the remark for all nine rules takes two
+  lines, and the title's panel then covers the bar and its wraps. The close-up still shows them. You asked
+  only for 390 by 800, and a phone's own font may fit the remark on one line.
+
+### What was tried, and held
+
+- **The physics, without the page:** 785 random sessions, each then left for two minutes. None panicked,
+  took a sixth wrap, changed a count late, went on making noise or left a swing that couldn't come back.
+  One ran a little slower than real time for under a second. All 121 kept pairs held their counts for
+  three minutes.
+- **The throw buttons:** about 4,400 presses, half of them double, after repeated pushes, an interrupted
+  Unwind or Wind up, or play by hand. Each changed the counts as promised.
+- **Saved dares:** nine damaged or odd values. After each, a dare could be earned, kept and forgotten.
+- **Input:** the same flick at both ends of the zoom and of the view, a pen, a second finger, a canceled
+  pinch, a scrolled page, looking round and resizing with the seat in hand, and the direction of stirring.
+- **Display and sound:** dark mode, a 24 px default font, and short, sideways and tablet windows. With the
+  sound turned off, no tone is started.
+
+No other browser, real phone or screen reader was tried, and nothing was listened to.
