@@ -1,6 +1,10 @@
 // What a swing does when it's left alone for minutes.
+import random
+import vectors { vec3 }
 import ../rules/chains { Side }
-import ./playground { Playground }
+import ../rules/report { Counts }
+import ./playground { Playground, play, within }
+import ./resting
 import ./stunts { Stunt }
 import ./swing { wraps }
 
@@ -26,4 +30,46 @@ test "a twist runs out of a swing that's two wraps lopsided" {
     lengths = playground.swing.chains.centimeters(side)
     expect lengths.twisted == 0 and (lengths.hanging - hanging[Int(side)]).abs() <= 1
   }
+}
+
+// Leaves a seat that has just been let go, and checks it at the times that README.md gives.
+fn expect_to_settle(edit playground: Playground) {
+  playground.advance(120.0)
+  seat = playground.swing.seat
+  is_jammed = (seat.position.y - 2.55).hypot(seat.position.z) <= 0.7
+  expect is_jammed or Side.all.all(side => playground.swing.chains.centimeters(side).twisted == 0)
+}
+
+test "on any counts, a swing that's wound up settles" {
+  set_time_limit(120s)
+  swing = resting.hang(Counts { left: each(-5..=5), right: each(-5..=5) }) else return
+  var playground = Playground(swing: swing)
+  play(edit playground, :wind_up, 0.0)
+  expect_to_settle(edit playground)
+}
+
+// A seat that's let go at rest has no run-up, so it's the likeliest to stick.
+test "on any counts, a swing settles after it's twisted by hand and dropped or thrown" (seed: u64) {
+  set_time_limit(120s)
+  var chance = random.new(seed)
+  counts = Counts { left: chance.below(11) - 5, right: chance.below(11) - 5 }
+  swing = resting.hang(counts) else return
+  var playground = Playground(swing: swing)
+  playground.hold(:winding(chance.float() * 100.0 - 50.0))
+  playground.advance(4.0)
+  velocity = within(edit chance, vec3(6.0, 12.0, 16.0))
+  playground.let_go(if chance.below(2) == 0 { none } else { velocity })
+  expect_to_settle(edit playground)
+}
+
+test "a level swing that's wound up reaches 140 rpm, and winds three and a half turns back" {
+  var playground = Playground(), furthest = 0
+  play(edit playground, :wind_up, 0.0)
+  for _ in 0..100 {
+    playground.advance(0.1)
+    furthest = min(furthest, playground.swing.chains.twist.angle())
+  }
+
+  expect playground.flight?.report.fastest_spin is some(137..=143)
+  expect (F64(furthest) / 360_000.0).is_near(-3.5, 0.15)
 }
