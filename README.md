@@ -139,6 +139,8 @@ wrapped swing has never been over the bar.
    hook if that's nearer. So the left chain goes uncounted when its hook passes close to the bar and
    only just beyond the end. A twisted chain is judged by its braid, and by its hook being past the end.
 5. A kept swing, however damaged, never stops the page from playing, and never costs a dare.
+6. Twisted chains spin the seat back, whatever the counts. Two minutes after it's let go, neither chain
+   shows any twisted length, unless the seat is jammed with its middle within 70 cm of the bar's axis.
 
 ### Proved
 

@@ -117,6 +117,12 @@ fn Spread.is_small_shift(self, distance: F64, tilt: F64) -> Bool {
 // direction.
 fn Rigging.clarity(self) -> F64 { min(@length / 0.3, 1.0) }
 
+// How far the twist goes on for each radian that the seat turns. If its hooks are nearly in line
+// with the spine, tipping it does far more than turning it about the spine.
+pub fn Rigging.twist_per_turn(self) -> Vector {
+  (@spine - @lower.direction * (@lower.lean / max(@lower.width, shortest_lever))) * @clarity()
+}
+
 // The length of chain that it takes to get from the bar to a hook, apart from what's in the braid.
 fn Rigging.span(self, chains: Chains, hook: Vector, side: Side) -> F64 {
   detour = if chains.twist.turns == 0 { 0.0 } else { @detour_squared() }

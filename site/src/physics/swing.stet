@@ -38,6 +38,11 @@ const spin_drag = 0.1
 const wobble_drag = 0.6
 const rocking_drag = 5.0
 
+// The torque that works a stalled twist loose, which is about twice the braid's own, and the energy
+// below which the seat has stalled. A quarter of this torque isn't always enough.
+const untwisting_torque = 0.2
+const stalled_energy = 0.2
+
 // How fast the seat struck the end of a chain, or something solid, in meters a second.
 pub data Impacts { jerk: F64 = 0.0, knock: F64 = 0.0 }
 
@@ -139,6 +144,7 @@ pub fn Swing.step(edit self, is_held: Bool = false) -> Impacts {
   claim keeps_its_loops(old self, self)
   claim if (old self).is_possible() { @is_possible() }
 
+  if not is_held { @work_twist_loose() }
   impacts = @feel_forces()
   var seat = copy @seat
   seat.coast(step_seconds)
@@ -188,6 +194,19 @@ fn Swing.loosened(self, is_held: Bool) -> Swing? {
   }
 
   none
+}
+
+// When one chain is two wraps shorter, the seat hangs on end from it. Its hooks then come nearly
+// into line with the braid once in each turn, and its weight alone can't lift it out of that dip.
+// So the slack chain springs back, if the seat has too little speed to carry it through.
+fn Swing.work_twist_loose(edit self) {
+  claim is_unmoved(old self, self)
+
+  is_on_one_chain = (@chains.left.turns.abs() - @chains.right.turns.abs()).abs() >= 2
+  if @chains.twist.turns == 0 or not is_on_one_chain { return }
+  if @seat.kinetic_energy() > stalled_energy { return }
+  torque = F64(@chains.twist.turns).sign() * untwisting_torque
+  @seat.angular_momentum -= @rigging().twist_per_turn() * (torque * step_seconds)
 }
 
 // Changes the seat's speed and spin, but not yet its place.
