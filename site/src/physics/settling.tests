@@ -1,4 +1,5 @@
 // What a swing does when it's left alone for minutes.
+import math { tau }
 import random
 import vectors { vec3 }
 import ../rules/chains { Side }
@@ -72,4 +73,29 @@ test "a level swing that's wound up reaches 140 rpm, and winds three and a half 
 
   expect playground.flight?.report.fastest_spin is some(137..=143)
   expect (F64(furthest) / 360_000.0).is_near(-3.5, 0.15)
+}
+
+// The most that Spin shows in this time, in turns a minute.
+fn fastest_spin(edit playground: Playground, seconds: Int) -> F64 {
+  var fastest = 0.0
+  for _ in 0..seconds * 20 {
+    playground.advance(0.05)
+    fastest = max(fastest, (playground.swing.twist_speed().abs() * 60.0 / tau).round())
+  }
+
+  fastest
+}
+
+test "after one crooked hurl, the seat settles and stays still for ten minutes" {
+  set_time_limit(120s)
+  var playground = after_presses([:hurl_crooked])
+  playground.advance(174.0)
+  expect fastest_spin(edit playground, 420) <= 1.0 and wraps(playground.swing) == (1, 0)
+}
+
+test "a swing that comes back at +4 and +3 never starts turning" {
+  set_time_limit(120s)
+  swing = resting.hang(Counts { left: 4, right: 3 }) else panic("it wasn't hung")
+  var playground = Playground(swing: swing)
+  expect fastest_spin(edit playground, 600) <= 1.0 and wraps(playground.swing) == (4, 3)
 }
