@@ -39,6 +39,9 @@ fn expect_to_settle(edit playground: Playground) {
   seat = playground.swing.seat
   is_jammed = (seat.position.y - 2.55).hypot(seat.position.z) <= 0.7
   expect is_jammed or Side.all.all(side => playground.swing.chains.centimeters(side).twisted == 0)
+  playground.advance(60.0)
+  counts = wraps(playground.swing)
+  expect fastest_spin(edit playground, 20) <= 1.0 and wraps(playground.swing) == counts
 }
 
 test "on any counts, a swing that's wound up settles" {
@@ -98,4 +101,11 @@ test "a swing that comes back at +4 and +3 never starts turning" {
   swing = resting.hang(Counts { left: 4, right: 3 }) else panic("it wasn't hung")
   var playground = Playground(swing: swing)
   expect fastest_spin(edit playground, 600) <= 1.0 and wraps(playground.swing) == (4, 3)
+}
+
+test "on any counts, a swing that comes back and is never touched stays settled" {
+  set_time_limit(120s)
+  swing = resting.hang(Counts { left: each(-5..=5), right: each(0..=5) }) else return
+  var playground = Playground(swing: swing)
+  expect_to_settle(edit playground)
 }

@@ -1,4 +1,5 @@
 import vectors { vec3 }
+import extra/space { Quat }
 import ./referee { expect_lawful_step }
 
 // Runs the swing, and returns the hardest impacts that it had.
@@ -123,4 +124,15 @@ test "a hook that darts past the end of the bar doesn't stretch its chain" {
     Blow { velocity: (92, 0, 49), spin: (-38, -99, 0), wait: 94 },
     Blow { velocity: (82, 80, -12), spin: (0, 0, -60), wait: 42 },
   ])
+}
+
+test "however a seat is tipped and turning, its hooks' rubbing only slows it" (
+  tip: (i8, i8, i8),
+  spin: (i8, i8, i8),
+) {
+  var swing = Swing { seat: Seat { rotation: Quat.from_rotation_vector(to_vector(tip) / 40.0) } }
+  swing.seat.set_spin(to_vector(spin) / 6.0)
+  before = swing.seat.kinetic_energy()
+  swing.slow_down(swing.rigging())
+  expect swing.seat.kinetic_energy() <= before
 }
