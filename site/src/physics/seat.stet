@@ -35,9 +35,11 @@ pub fn Seat.spin_from(self, angular_momentum: Vector) -> Vector {
   @rotation.rotate(@rotation.inverse().rotate(angular_momentum).over(inertia))
 }
 
-pub fn Seat.set_spin(edit self, spin: Vector) {
-  @angular_momentum = @rotation.rotate(@rotation.inverse().rotate(spin).times(inertia))
+pub fn Seat.momentum_from(self, spin: Vector) -> Vector {
+  @rotation.rotate(@rotation.inverse().rotate(spin).times(inertia))
 }
+
+pub fn Seat.set_spin(edit self, spin: Vector) { @angular_momentum = @momentum_from(spin) }
 
 pub fn Seat.kinetic_energy(self) -> F64 {
   (@velocity.length_squared() + @spin().dot(@angular_momentum)) / 2.0

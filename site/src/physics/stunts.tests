@@ -306,7 +306,7 @@ fn after_wild_throw(start: Swing, seed: u64) -> Swing {
 // With the last two seeds, the first try at that fails.
 test "chains that a wild throw has left five wraps apart can be unwound" {
   set_time_limit(120s)
-  (left, seed) = each((4, 186), (4, 291), (4, 180), (-4, 17), (-4, 617), (4, 3499), (-4, 3938))
+  (left, seed) = each((4, 186), (4, 291), (4, 277), (-4, 17), (-4, 511), (4, 3499), (-4, 3938))
   var playground = Playground(swing: after_wild_throw(wrapped((left, 0)), u64(seed)))
   expect (wraps(playground.swing).0 - wraps(playground.swing).1).abs() == 5
   expect_full_length(edit playground)
@@ -436,7 +436,7 @@ test "Unwind frees chains that have been twisted and hauled round in any way" (s
 
 test "a seat that a wild throw has left resting on the bar is lifted off, and then thrown" {
   set_time_limit(120s)
-  (counts, seed) = each(((4, 3), 104), ((3, 4), 608), ((3, 5), 850), ((4, 2), 297))
+  (counts, seed) = each(((4, 3), 104), ((3, 4), 608), ((3, 5), 850), ((4, 2), 352))
   var swing = after_wild_throw(wrapped(counts), u64(seed))
   run(edit swing, 8.0)
   expect not is_below_bar(swing) and swing.seat.velocity.length() < 0.2

@@ -293,15 +293,24 @@ pub fn Swing.orbit_spin(self, rigging: Rigging) -> Vector {
 }
 
 fn Swing.slow_down(edit self, rigging: Rigging) {
-  orbit = @orbit_spin(rigging)
+  (orbit, energy) = (@orbit_spin(rigging), @seat.kinetic_energy())
   is_coiled = Side.all.any(side => @chains.lengths(side).wrapped > 0)
   coil_drag = if is_coiled { wrapping_drag * orbit.x.abs() } else { 0.0 }
   @seat.velocity *= 1.0 - (drag + air_drag * @seat.velocity.length() + coil_drag) * step_seconds
 
-  // The hooks rub when the seat rocks in them, but it twists almost freely.
+  // The hooks rub when the seat rocks in them, but it twists almost freely. Their torque is all
+  // across the spine. On a tipped seat, any that was along it would feed the twist.
   spin = @seat.spin()
-  rocking = across(spin - orbit, rigging.spine)
+  rocking = across(@seat.momentum_from(across(spin - orbit, rigging.spine)), rigging.spine)
   twisting =
     (spin - orbit) * (spin_drag + wobble_drag * across(@seat.velocity, rigging.spine).length())
-  @seat.set_spin(spin - (twisting + rocking * rocking_drag) * step_seconds)
+  @seat.set_spin(spin - twisting * step_seconds)
+  @seat.angular_momentum -= rocking * (rocking_drag * step_seconds)
+
+  // Rubbing spins up a seat that darts close past the bar, and its motion has to pay for that.
+  if @seat.kinetic_energy() > energy {
+    share = (energy / @seat.kinetic_energy()).sqrt()
+    @seat.velocity *= share
+    @seat.angular_momentum *= share
+  }
 }

@@ -126,6 +126,15 @@ test "a hook that darts past the end of the bar doesn't stretch its chain" {
   ])
 }
 
+test "a seat that darts close past the bar gains no energy from being spun" {
+  expect_lawful([
+    Blow { velocity: (-122, 39, -7), spin: (94, -87, 0), wait: 237 },
+    Blow { velocity: (0, 0, 85), spin: (-66, 61, 0), wait: 103 },
+    Blow { velocity: (-12, 55, 15), spin: (-28, 0, -9), wait: 84 },
+    Blow { velocity: (98, 0, 0), spin: (0, -25, 0), wait: 3 },
+  ])
+}
+
 test "however a seat is tipped and turning, its hooks' rubbing only slows it" (
   tip: (i8, i8, i8),
   spin: (i8, i8, i8),
