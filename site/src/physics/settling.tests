@@ -52,9 +52,9 @@ test "on any counts, a swing that's wound up settles" {
   expect_to_settle(edit playground)
 }
 
-// A seat that's let go at rest has no run-up, so it's the likeliest to stick.
-test "on any counts, a swing settles after it's twisted by hand and dropped or thrown" (seed: u64) {
-  set_time_limit(120s)
+// Any counts are twisted by hand, and the seat is dropped or thrown. One that's let go at rest has
+// no run-up, so it's the likeliest to stick.
+fn expect_to_settle_after_twist(seed: u64) {
   var chance = random.new(seed)
   counts = Counts { left: chance.below(11) - 5, right: chance.below(11) - 5 }
   swing = resting.hang(counts) else return
@@ -64,6 +64,16 @@ test "on any counts, a swing settles after it's twisted by hand and dropped or t
   velocity = within(edit chance, vec3(6.0, 12.0, 16.0))
   playground.let_go(if chance.below(2) == 0 { none } else { velocity })
   expect_to_settle(edit playground)
+}
+
+test "on any counts, a swing settles after it's twisted by hand and dropped or thrown" (seed: u64) {
+  set_time_limit(120s)
+  expect_to_settle_after_twist(seed)
+}
+
+test "a seat that's jammed against the bar doesn't rattle there for ever" {
+  set_time_limit(120s)
+  expect_to_settle_after_twist(each(3253, 2651))
 }
 
 test "a level swing that's wound up reaches 140 rpm, and winds three and a half turns back" {
