@@ -141,6 +141,8 @@ wrapped swing has never been over the bar.
 5. A kept swing, however damaged, never stops the page from playing, and never costs a dare.
 6. Twisted chains spin the seat back, whatever the counts. Two minutes after it's let go, neither chain
    shows any twisted length, unless the seat is jammed with its middle within 70 cm of the bar's axis.
+7. A seat that nothing touches settles, and stays settled. Two and a half minutes after it's let go, or
+   after the page opens, whatever motion it has left is stopped, so Spin shows 0 rpm from then on.
 
 ### Proved
 

@@ -7,6 +7,11 @@ import ./hand { Hand }
 import ./stunts { Performance, Stunt, is_throw }
 import ./swing { Impacts, Swing, is_counted, is_unmoved, keeps_its_loops, step_seconds }
 
+// Two and a half minutes, by when drag has left a free swing with a millimeter or two. The limits
+// near the bar are rough enough to keep a jammed seat rattling, so whatever is left is then
+// stopped.
+const settling_steps = 72_000
+
 pub type Playground {
   pub readonly swing: Swing,
   pub readonly hand: Hand? = none,
@@ -17,8 +22,13 @@ pub type Playground {
   pub readonly is_helped: Bool = false,
   droops: [Droop; 2],
   unspent_seconds: F64 = 0.0,
+  // The steps since the seat was last touched, until it has settled.
+  idle_steps: Size = 0,
 }
   claim @swing.is_possible()
+
+  // A seat that's being held or played with is never taken to have settled.
+  claim if @hand is not none or @performance is not none { @idle_steps == 0 }
 
   // A throw goes on only while nothing holds the seat, and its report keeps up with the counts.
   claim if @flight is some(thrown) and not thrown.has_ended {
@@ -52,6 +62,7 @@ pub fn Playground.hold(edit self, with_hand: Hand) {
   if edit @flight is some(thrown) { thrown.end() }
   @performance = none
   @hand = with_hand
+  @idle_steps = 0
 }
 
 pub fn Playground.perform(edit self, stunt: Stunt) {
@@ -61,6 +72,7 @@ pub fn Playground.perform(edit self, stunt: Stunt) {
   if edit @flight is some(thrown) { thrown.end() }
   @performance = Performance(stunt, @swing)
   @is_helped = true
+  @idle_steps = 0
 }
 
 // The pointer lets go. Without a velocity, the seat keeps the one that it has.
@@ -72,6 +84,7 @@ pub fn Playground.let_go(edit self, velocity: Vector?) {
   }
 
   held = @hand.take()
+  @idle_steps = 0
   if velocity is some(thrown) { hand.throw(edit @swing, thrown) }
   if held is some(grip) and @performance is none {
     @flight = Flight(@swing, @is_helped, is_by_twist_grip: grip is :winding(_))
@@ -154,6 +167,15 @@ fn Playground.step(edit self) -> Impacts {
     @flight is some(now) and now.has_followed(was, @swing)
   }
 
+  // From 150 seconds after it was last touched, the seat doesn't move or spin. Until then it's
+  // free.
+  claim @idle_steps == (if @hand is none { min(old @idle_steps + 1, 150 * 480) } else { 0 })
+  claim if @idle_steps == 150 * 480 {
+    is_unmoved(old @swing, @swing) and @swing.seat.is_stopped()
+  } else {
+    Swing.step called
+  }
+
   if edit @performance is some(performance) {
     @hand = performance.step(edit @swing)
     if @hand is none {
@@ -168,7 +190,10 @@ fn Playground.step(edit self) -> Impacts {
   }
 
   if @hand is some(holding) { holding.act(edit @swing) }
-  impacts = @swing.step(is_held: @hand is not none)
+  @idle_steps = if @hand is none { min(@idle_steps + 1, settling_steps) } else { 0 }
+  has_settled = @idle_steps == settling_steps
+  if has_settled { @swing.seat.stop() }
+  impacts = if has_settled { Impacts {} } else { @swing.step(is_held: @hand is not none) }
   if edit @flight is some(thrown) { thrown.follow(@swing) }
   for edit droop in @droops { droop.step(@swing) }
   impacts

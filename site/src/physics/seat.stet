@@ -50,6 +50,10 @@ pub fn Seat.stop(edit self) {
   @angular_momentum = frame.zero
 }
 
+pub spec fn Seat.is_stopped(self) -> Bool {
+  @velocity == frame.zero and @angular_momentum == frame.zero
+}
+
 pub fn Seat.coast(edit self, seconds: F64) {
   @position += @velocity * seconds
   turned = Quat.from_rotation_vector(@spin() * seconds).times(@rotation)

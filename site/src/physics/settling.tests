@@ -119,3 +119,21 @@ test "on any counts, a swing that comes back and is never touched stays settled"
   var playground = Playground(swing: swing)
   expect_to_settle(edit playground)
 }
+
+test "a swing that has settled can be pushed, hurled, or caught and dropped" {
+  set_time_limit(120s)
+  var settled = after_presses([:hurl_crooked])
+  settled.advance(180.0)
+  var pushed = copy settled, hurled = copy settled, dropped = copy settled
+  play(edit pushed, :push, 0.5)
+  expect (pushed.swing.seat.position - settled.swing.seat.position).length() > 0.5
+  play(edit hurled, :hurl, 5.0)
+  expect wraps(hurled.swing) == (2, 1)
+
+  // However long it's held for, it falls when it's let go.
+  dropped.hold(:carrying(vec3(0.0, 1.8, -0.5)))
+  dropped.advance(160.0)
+  dropped.let_go(none)
+  dropped.advance(0.3)
+  expect dropped.swing.seat.position.y < 1.4
+}
