@@ -78,6 +78,18 @@ test "one wrapped chain comes back in a new tab, and Unwind gives all of its len
   expect hanging(tab) == ["180 cm", "180 cm"] and crossed_out(tab).has("Do not unwind it yourself")
 }
 
+test "Unwind frees a swing that was hurled from seven wraps apart and then reloaded" {
+  set_time_limit(180s)
+  tab = open_with(kept_text(2, -5, `"over","out_of_reach"`))
+  tab.click("Hurl")
+  wait(10s)
+  reload(tab)
+  expect counts(tab) == ["+4", "−4"] and fairness(tab).starts_with("The swing is helped")
+  tab.click("Unwind")
+  expect becomes_true(60s, () => tab.count(css(".running")) == 0)
+  expect counts(tab) == ["0", "0"] and hanging(tab) == ["180 cm", "180 cm"] and fairness(tab) == ""
+}
+
 test "forgetting the dares leaves the swing and the sign, and Start over's new swing is kept" {
   set_time_limit(120s)
   tab = open_still()
