@@ -176,10 +176,7 @@ test "whatever is done beyond the end, every step keeps the rules, and Unwind fr
 ) {
   set_time_limit(120s)
   var playground = after_play_beyond_end(seed)
-
-  // Unwind can't free counts that are eight apart, and a seat that's still flying can add one.
-  (left, right) = wraps(playground.swing)
-  if (left - right).abs() < 7 { expect_full_length(edit playground) }
+  expect_full_length(edit playground)
 }
 
 // A swing with one wrap, whose seat is level and still. Its hooks are 15 cm above this point.

@@ -82,6 +82,7 @@ test "the swing moves the same at any frame rate" {
 
 pub fn expect_full_length(edit playground: Playground) {
   play(edit playground, :unwind, 0.0)
+  expect not playground.is_helped
   for side in Side.all {
     expect playground.swing.chains.lengths(side).hanging == chains.chain_length
   }

@@ -32,9 +32,7 @@ test "every pair of counts hangs still and untwisted, and Unwind gives back all 
   for _ in 0..480 { step_lawfully(edit playground) }
   expect wraps(playground.swing) == (left, right)
   expect (playground.swing.seat.position - start.seat.position).length() < 0.001
-
-  // Unwind can't free counts that are eight or more apart, on this visit or any other.
-  if (left - right).abs() <= 7 { expect_full_length(edit playground) }
+  expect_full_length(edit playground)
 }
 
 test "it hangs where a swing that was thrown to those counts comes to rest" {

@@ -353,10 +353,9 @@ pub fn hung_with(left: Int, right: Int) -> Swing {
   swing
 }
 
-test "Unwind frees any counts that are up to seven apart, whether or not they're twisted" {
+test "Unwind frees any counts up to four, whether or not they're twisted" {
   set_time_limit(120s)
   (left, right) = (each(-4..=4), each(-4..=4))
-  if (left - right).abs() > 7 { return }
   var swing = hung_with(left, right)
   hold(edit swing, :winding(each(-60.0, 0.0, 13.0)), 2.5)
   var playground = Playground(swing: swing)
