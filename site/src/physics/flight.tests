@@ -1,6 +1,6 @@
 import vectors { vec3 }
 import ./playground { Playground, play }
-import ./stunts { Stunt, hung_with }
+import ./stunts { Stunt }
 import ./swing { wraps }
 
 // Catches the seat where it is, and throws it level. Forward is positive.
@@ -143,12 +143,6 @@ test "an Unwind that's interrupted leaves the swing helped, though its counts ar
   throw_level(edit playground, 0.0)
   playground.advance(30.0)
   expect playground.is_helped and flight_of(playground).release.is_helped
-}
-
-test "an Unwind that gives up leaves the swing helped" {
-  var playground = Playground(swing: hung_with(4, -4))
-  play(edit playground, :unwind, 0.0)
-  expect wraps(playground.swing) != (0, 0) and playground.is_helped
 }
 
 pub fn earned(playground: Playground) -> List<Dare> { flight_of(playground).earned.done() }

@@ -149,13 +149,13 @@ fn Playground.step(edit self) -> Impacts {
   claim if old @performance is some(was) and was.stunt == :unwind {
     match @performance {
       some(now) => now.stunt == :unwind and now.seconds == was.seconds + step_seconds
-      none => (old @swing).chains.is_unwound() or was.seconds + step_seconds > 25.0
+      none => (old @swing).chains.is_unwound() or was.seconds + step_seconds > 60.0
     }
   }
 
   // Help wears off just when Unwind finishes in time, and every wrap and twist is then out.
   spec is_unwinding_in_time =
-    old @performance is some(was) and was.stunt == :unwind and was.seconds + step_seconds <= 25.0
+    old @performance is some(was) and was.stunt == :unwind and was.seconds + step_seconds <= 60.0
   claim @is_helped == (old @is_helped and not (is_unwinding_in_time and @performance is none))
   claim if old @is_helped and not @is_helped { (old @swing).chains.is_unwound() }
 

@@ -117,6 +117,20 @@ test "unwinding doesn't stop early, when the seat is still for a moment while ti
   expect_full_length(edit bouncing)
 }
 
+// No real swing is known to defeat it, so this one is put back after every step.
+test "an Unwind that gives up after a minute leaves the swing helped" {
+  wedged = after([:hurl])
+  var playground = Playground(swing: wedged), seconds = 0.0
+  playground.perform(:unwind)
+  while playground.performance is not none {
+    _ = playground.step()
+    playground.swing = wedged
+    seconds += step_seconds
+  }
+
+  expect seconds.is_near(60.0, 0.01) and playground.is_helped
+}
+
 fn fastest_twisting(edit playground: Playground, seconds: Int) -> F64 {
   var fastest = 0.0
   for _ in 0..seconds * 50 {

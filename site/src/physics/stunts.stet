@@ -3,8 +3,10 @@
 import math { tau }
 import vectors { vec3 }
 import ../rules/chains { most_wraps }
+import ./contacts
 import ./frame { Vector, forward, radians, rightward }
 import ./hand { Hand, within_twist_limit }
+import ./seat { local_hook }
 import ./swing { Swing, gravity, step_seconds }
 
 pub table Stunt | label: Str      | shortcut: Str {
@@ -25,7 +27,15 @@ const drawing_back_seconds = 0.7
 const longest_hold_seconds = 4.0
 
 // A seat that's wedged against the bar may never get where it's being taken.
-const patience_seconds = 25.0
+const patience_seconds = 60.0
+
+// Unwind's usual moves free almost any swing in this time, so one that takes longer is stuck.
+const usual_seconds = 18.0
+
+// A swing that's stuck or tight is worked at in rounds, each of which ends with a tug.
+const round_seconds = 3.0
+const lining_up_seconds = 1.3
+const tugging_seconds = 0.7
 
 // A stunt that's under way, and the twist that the chains had when it began.
 pub type Performance {
@@ -50,7 +60,7 @@ pub fn Performance.step(edit self, edit swing: Swing) -> Hand? {
   claim if is_throw(@stunt) and @seconds >= 4.0 { result is none }
 
   // Unless it gives up, Unwind holds on until every wrap and twist is out.
-  claim if @stunt == :unwind and result is none and @seconds <= 25.0 { swing.chains.is_unwound() }
+  claim if @stunt == :unwind and result is none and @seconds <= 60.0 { swing.chains.is_unwound() }
 
   @seconds += step_seconds
   match @stunt {
@@ -165,10 +175,16 @@ pub fn Performance.is_out_of_patience(self) -> Bool { @seconds > patience_second
 fn Performance.unwind(self, swing: Swing) -> Hand? {
   if @is_out_of_patience() { return none }
 
+  is_tight = looped_apart(swing).abs() > 7.5 * tau
+  is_stuck = @seconds > usual_seconds or contacts.is_buried(swing.seat)
+  is_round_ending = @seconds.floor_mod(round_seconds) > round_seconds - tugging_seconds
+  if is_round_ending and (is_tight or is_stuck) and not swing.chains.is_unwound() { return @tug() }
+  if is_tight { return @haul_off_end(swing) }
+
   // A twist keeps the right chain from the end of the bar, so it comes out first. One that's wedged
   // against the bar needs more room, so it takes turns with carrying both chains back.
   if swing.chains.twist.turns != 0 {
-    wound = radians(swing.chains.left.angle() + swing.chains.right.angle()) / 2.0
+    wound = mean_angle(swing)
     is_making_room = @seconds.floor_mod(10.0) >= 5.0 and wound.abs() >= 0.5
     return if is_making_room { lead_round(swing, wound) } else { :winding(0.0) }
   }
@@ -177,6 +193,41 @@ fn Performance.unwind(self, swing: Swing) -> Hand? {
   (left, right) = (swing.chains.left.turns, swing.chains.right.turns)
   is_catching = (left.abs() >= 4 or (left - right).abs() >= 6) and @seconds > 3.0
   if is_catching and @seconds.floor_mod(2.0) > 1.0 { :winding(0.0) } else { carry_back(swing) }
+}
+
+// How far apart the chains' angles would be, if the seat lay along one side of the bar. It can
+// reach more than halfway round, so neither the counts nor the angles say this of a seat that
+// straddles it.
+fn looped_apart(swing: Swing) -> F64 {
+  (left, right) = (local_hook(:left), local_hook(:right))
+  var traced = copy swing.chains.right
+  for point in [Vector { ..right, y: 0.0 }, Vector { ..left, y: 0.0 }, left] {
+    traced.follow(frame.place_of(swing.seat.point(point)))
+  }
+
+  radians(swing.chains.left.angle() - traced.angle())
+}
+
+// At eight or nine wraps apart, the right hook can hardly reach past the end of the bar. So the
+// chains are given the same length, and the seat is hauled along the bar until it slips round the
+// end. Any twist has to wait, since there's no room to take it out.
+fn Performance.haul_off_end(self, swing: Swing) -> Hand {
+  if @seconds.floor_mod(round_seconds) < lining_up_seconds {
+    return lead_round(swing, mean_angle(swing))
+  }
+
+  :carrying(vec3(1.0, frame.bar_height, 0.0))
+}
+
+// A seat can catch on the bar in too many ways to have a move for each. So each tug is in a
+// direction that's well away from the last few.
+fn Performance.tug(self) -> Hand {
+  round = (@seconds / round_seconds).floor()
+  :carrying(frame.around_bar((round * 1.7).sin(), round * 2.4, 1.0))
+}
+
+fn mean_angle(swing: Swing) -> F64 {
+  radians(swing.chains.left.angle() + swing.chains.right.angle()) / 2.0
 }
 
 // Carries the seat back the way that it came, and then straightens it. The right chain is
