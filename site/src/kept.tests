@@ -24,11 +24,12 @@ test "a kept swing gives each chain's count, the rules in the order broken, and 
 expect restore(kept_text(0, 0, "")) == Opening()
 expect restore(kept_text(0, 0, `"over","mended"`)) is not none
 expect restore(kept_text(2, -2, `"over"`)) is not none
-expect restore(kept_text(-5, 5, `"over","out_of_reach"`)) is not none
+expect restore(kept_text(-5, 4, `"over","out_of_reach"`)) is not none
 
 test "an impossible swing isn't restored" {
   text = each(
     kept_text(40, 40, `"over","out_of_reach"`),
+    kept_text(-5, 5, `"over","out_of_reach"`),
     kept_text(0, -6, `"over","out_of_reach"`),
     kept_text(Int.min_value(), 1, `"over","out_of_reach"`),
     kept_text(0, 1, ""),

@@ -8,7 +8,7 @@ import ./frame
 import ./playground { Playground, expect_full_length, step_lawfully, within }
 import ./resting
 import ./stunts { Stunt }
-import ./swing { step_seconds }
+import ./swing { step_seconds, wraps }
 
 // The page may be left at any step, so each pair of counts that shows has to be able to come back.
 fn wait(edit playground: Playground, seconds: F64) {
@@ -66,4 +66,18 @@ test "however far apart the counts, any play leaves a swing that comes back and 
   var playground = after_far_play(seed), returned = reloaded(playground.swing.counts())
   expect_full_length(edit playground)
   expect_full_length(edit returned)
+}
+
+// The hook that leads would make ten, so it has to wait on the bar for the other.
+test "a seat that's nine wraps apart can be dragged over the bar by either end" {
+  (left, right, direction) = each((5, -4, -1), (4, -5, 1), (-5, 4, 1), (-4, 5, -1))
+  end = each(Side.left, Side.right)
+  var playground = reloaded(Counts { left, right })
+  for step in 1..=180 {
+    goal = frame.around_bar(-0.2, F64(step * direction) / 180.0 * tau, 0.5)
+    playground.hold(:dragging(goal, end))
+    wait(edit playground, 1.0 / 60.0)
+  }
+
+  expect wraps(playground.swing) == (left + direction, right + direction)
 }

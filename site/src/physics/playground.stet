@@ -27,6 +27,9 @@ pub type Playground {
 }
   claim @swing.is_possible()
 
+  // No play leads to five wraps each way, even for a step, so no reload can leave a swing there.
+  claim -9 <= @swing.chains.left.turns - @swing.chains.right.turns <= 9
+
   // A seat that's being held or played with is never taken to have settled.
   claim if @hand is not none or @performance is not none { @idle_steps == 0 }
 

@@ -15,7 +15,7 @@ const settling_steps = 1920
 // room for its hook between the bar and the end of the chain.
 const spare_length = 0.021
 
-// Returns none if the chains are too short for these counts.
+// Returns none if the chains are too short for these counts, or could never be freed from them.
 pub fn hang(counts: Counts) -> Swing? {
   claim if result is some(hung) {
     hung.chains.left.turns == counts.left and hung.chains.right.turns == counts.right
@@ -23,6 +23,7 @@ pub fn hang(counts: Counts) -> Swing? {
 
   claim if result is some(hung) { hung.chains.twist.turns == 0 and hung.is_possible() }
   claim if counts.left.abs() > 5 or counts.right.abs() > 5 { result is none }
+  claim if (counts.left - counts.right).abs() > 9 { result is none }
 
   if not can_take(counts.left) or not can_take(counts.right) { return none }
   if counts == Counts { left: 0, right: 0 } { return Swing {} }

@@ -23,9 +23,12 @@ test "a chain can't be hung with more than five wraps" {
   expect hang(Counts { left: other, right: wild }) is none
 }
 
-test "every pair of counts hangs still and untwisted, and Unwind gives back all of its length" {
+expect hang(Counts { left: 5, right: -5 }) is none and hang(Counts { left: -5, right: 5 }) is none
+
+test "every other pair of counts hangs still and untwisted, and Unwind gives back all of its length" {
   set_time_limit(120s)
   (left, right) = (each(-5..=5), each(-5..=5))
+  if (left - right).abs() == 10 { return }
   start = hung(left, right)
   expect wraps(start) == (left, right) and start.chains.twist.angle().abs() < 10_000
   var playground = Playground(swing: start)

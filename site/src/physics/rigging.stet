@@ -157,12 +157,14 @@ pub fn Rigging.bunching(self, seat: Seat) -> Limit {
 }
 
 // A loop can't slip off the free end. So out there a wrapped chain keeps its hook on the side of
-// the axis that it rose on, until it's high enough to go over. This limit never pushes upward.
+// the axis that it rose on, until it's high enough to go over. A hook that must wait for the other
+// is kept there at any height. This limit never pushes upward.
 pub fn loop_limit(chains: Chains, seat: Seat, side: Side, seconds: F64) -> Limit? {
   if chains.winding(side).turns == 0 { return none }
   hook = seat.hook(side)
   next_hook = hook + (seat.velocity + seat.spin().cross(hook - seat.position)) * seconds
-  if not frame.spot_of(hook).is_low() and not frame.spot_of(next_hook).is_low() { return none }
+  is_low = frame.spot_of(hook).is_low() or frame.spot_of(next_hook).is_low()
+  if not is_low and not chains.must_wait(side) { return none }
 
   // Its side is the one that the count has it on, or it could be pushed into a pass that's refused.
   (place, outward) = (frame.place_of(hook), frame.from_axis(hook))

@@ -73,7 +73,9 @@ fn Swing.is_clear_of_bar(self) -> Bool {
   frame.is_outside_bar(@seat.hook(:left)) and frame.is_outside_bar(@seat.hook(:right))
 }
 
-pub fn Swing.is_possible(self) -> Bool { @is_within_reach() and @is_clear_of_bar() }
+pub fn Swing.is_possible(self) -> Bool {
+  @is_within_reach() and @is_clear_of_bar() and @chains.can_be_freed()
+}
 
 // How far from the bar the seat hangs, on the shorter of its chains.
 pub fn Swing.reach(self) -> F64 {
@@ -234,8 +236,8 @@ fn Swing.hardest(self, limits: [Limit]) -> F64 {
   limits.map(limit => @seat.impact(limit, step_seconds)).max() else 0.0
 }
 
-// The swing with its seat in a new place, or none if the chains can't reach or a hook would be in
-// the bar. The solver takes each limit to be flat for the length of a step, which is false where a
+// The swing with its seat in a new place, or none if that's impossible, as when the chains can't
+// reach. The solver takes each limit to be flat for the length of a step, which is false where a
 // hook darts past the end of the bar. So a seat that has gone too far is reeled in, if nothing's in
 // its way.
 fn Swing.moved_to(self, take seat: Seat) -> Swing? {
@@ -246,7 +248,7 @@ fn Swing.moved_to(self, take seat: Seat) -> Swing? {
     var next = Swing { seat, chains: @chains }
     next.count_turns(self)
     if next.is_within_reach() {
-      return if next.is_clear_of_bar() and not @slips_a_loop(seat) { next } else { none }
+      return if next.is_possible() and not @slips_a_loop(seat) { next } else { none }
     }
 
     seat.position -= next.rigging().spine * reeling_stride

@@ -7,6 +7,10 @@ pub const chain_length = 1_800_000
 pub const length_per_wrap = 360_000
 pub const length_per_twist = 70_000
 pub const most_wraps = chain_length / length_per_wrap
+
+// With five wraps each way, the seat couldn't reach the bar's end, and so could never be freed.
+pub const most_wraps_apart = 2 * most_wraps - 1
+
 const per_centimeter = 10_000
 
 pub type Side = left | right
@@ -51,6 +55,14 @@ pub fn Chains.follow(edit self, side: Side, to: Place, is_past_end: Bool) {
 
 pub fn Chains.is_unwound(self) -> Bool {
   @left.turns == 0 and @right.turns == 0 and @twist.turns == 0
+}
+
+pub fn Chains.can_be_freed(self) -> Bool { (@left.turns - @right.turns).abs() <= most_wraps_apart }
+
+// Whether a pass from the side that a chain is on would take the counts too far apart.
+pub fn Chains.must_wait(self, side: Side) -> Bool {
+  lead = if side == :left { @left.turns - @right.turns } else { @right.turns - @left.turns }
+  (if @winding(side).place.ahead > 0 { lead } else { -lead }) >= most_wraps_apart
 }
 
 pub fn Chains.lengths(self, side: Side) -> Lengths {
