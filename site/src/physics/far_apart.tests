@@ -81,3 +81,11 @@ test "a seat that's nine wraps apart can be dragged over the bar by either end" 
 
   expect wraps(playground.swing) == (left + direction, right + direction)
 }
+
+// In the first two, the left hook is straight above the line of the bar, and the bar pushes the
+// seat toward a pass that the right chain is too short for.
+test "a seat that the bar and its chains push into a refused step doesn't freeze there" {
+  set_time_limit(120s)
+  var playground = after_far_play(each(21436, 16320, 601))
+  expect_full_length(edit playground)
+}
