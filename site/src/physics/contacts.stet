@@ -46,6 +46,9 @@ pub fn limits(seat: Seat) -> List<Limit> {
 // Whether the seat has sunk further into something than a contact ever lets it.
 pub fn is_buried(seat: Seat) -> Bool { limits(seat).any(limit => limit.gap < -0.01) }
 
+// Whether the bar has been forced in among its rods, which then hold it there like a bead.
+pub fn is_skewered(seat: Seat) -> Bool { limits(seat).any(limit => limit.gap < -0.03) }
+
 fn is_in_the_clear(position: Vector) -> Bool {
   to_bar = (position - frame.nearest_on_bar(position)).length() - frame.bar_radius
   min(to_bar, min(position.y, position.x - frame.tower_wall)) > seat_reach + margin

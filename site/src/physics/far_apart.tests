@@ -4,6 +4,7 @@ import random
 import vectors { vec3 }
 import ../rules/chains { Side }
 import ../rules/report { Counts }
+import ./contacts
 import ./frame
 import ./playground { Playground, expect_full_length, step_lawfully, within }
 import ./resting
@@ -88,4 +89,12 @@ test "a seat that the bar and its chains push into a refused step doesn't freeze
   set_time_limit(120s)
   var playground = after_far_play(each(21436, 16320, 601))
   expect_full_length(edit playground)
+}
+
+test "a seat that has been forced onto the bar like a bead is slid off its end" {
+  var playground = after_far_play(20475)
+  expect contacts.is_skewered(playground.swing.seat)
+  playground.perform(:unwind)
+  wait(edit playground, 30.0)
+  expect playground.swing.chains.is_unwound() and not playground.is_helped
 }

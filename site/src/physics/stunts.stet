@@ -175,8 +175,8 @@ pub fn Performance.is_out_of_patience(self) -> Bool { @seconds > patience_second
 fn Performance.unwind(self, swing: Swing) -> Hand? {
   if @is_out_of_patience() { return none }
 
-  is_tight = looped_apart(swing).abs() > 7.5 * tau
-  is_stuck = @seconds > usual_seconds or contacts.is_buried(swing.seat)
+  is_tight = looped_apart(swing).abs() > 7.5 * tau or contacts.is_skewered(swing.seat)
+  is_stuck = @seconds > usual_seconds
   is_round_ending = @seconds.floor_mod(round_seconds) > round_seconds - tugging_seconds
   if is_round_ending and (is_tight or is_stuck) and not swing.chains.is_unwound() { return @tug() }
   if is_tight { return @haul_off_end(swing) }
@@ -210,7 +210,7 @@ fn looped_apart(swing: Swing) -> F64 {
 
 // At eight or nine wraps apart, the right hook can hardly reach past the end of the bar. So the
 // chains are given the same length, and the seat is hauled along the bar until it slips round the
-// end. Any twist has to wait, since there's no room to take it out.
+// end. That frees a skewered seat too. Any twist has to wait, since there's no room to take it out.
 fn Performance.haul_off_end(self, swing: Swing) -> Hand {
   if @seconds.floor_mod(round_seconds) < lining_up_seconds {
     return lead_round(swing, mean_angle(swing))

@@ -147,6 +147,7 @@ pub fn Swing.step(edit self, is_held: Bool = false) -> Impacts {
   claim if (old self).is_possible() { @is_possible() }
 
   if not is_held { @work_twist_loose() }
+  pulled = copy @seat
   impacts = @feel_forces()
   var seat = copy @seat
   seat.coast(step_seconds)
@@ -157,8 +158,29 @@ pub fn Swing.step(edit self, is_held: Bool = false) -> Impacts {
 
   // The chains have run out or a hook has hit the bar, so the seat is snagged where it was.
   @seat.stop()
-  if @loosened(is_held) is some(next) { self = next }
+  if @loosened(is_held) is some(next) {
+    self = next
+  } else if is_held and @wrenched(seat, pulled) is some(next) {
+    self = next
+  }
+
   impacts
+}
+
+// The limits can push a snagged seat toward the same refused move at every step, harder than a hand
+// can pull. So the hand tries that move a little way round the bar, and then just its own pull.
+fn Swing.wrenched(self, refused: Seat, take pulled: Seat) -> Swing? {
+  claim if result is some(next) { next.is_possible() }
+  claim if result is some(next) { has_followed(self, next) and keeps_its_loops(self, next) }
+
+  pulled.coast(4.0 * step_seconds)
+  aside = [-loosening_turn, loosening_turn].map(angle => refused.turned_round_bar(angle))
+  for seat in aside + [pulled] {
+    next = @moved_to(seat) else continue
+    if not contacts.is_buried(next.seat) { return next }
+  }
+
+  none
 }
 
 // The swing after a small shake that gives its tighter chain more slack, if there is one.
