@@ -128,6 +128,38 @@ test "a damaged swing that fills the browser's storage gives way to the dares" {
   expect counts(tab) == ["+1", "+1"] and done(tab) == ["Over"]
 }
 
+// Fills the storage under another page's key, and returns what it put there.
+fn fill_until(tab: BrowserTab, free: Int) -> Text {
+  used = tab.stored_keys(:local).sum(key => key.size + (tab.stored(:local, key)?.size else 0))
+  filler = "?".repeat(5_242_880 - used - "other".size - free)
+  tab.store(:local, "other", filler)
+  filler
+}
+
+fn says_unsaved(tab: BrowserTab) -> Bool { tab.has_text(css(".dares"), "couldn’t save") }
+
+test "a dare is saved when there's room for it or for the swing, but not for both" {
+  set_time_limit(120s)
+  tab = open_still()
+  filler = fill_until(tab, each(60, 100, 140, 160, 180))
+  always(() => not says_unsaved(tab), () => throw(tab, 11.0))
+  reload(tab)
+  expect done(tab) == ["Over"] and tab.stored(:local, "other") == filler
+}
+
+test "a swing that was kept before the storage filled up gives way to a dare" {
+  set_time_limit(120s)
+  tab = open_still()
+  tab.click("Hurl")
+  wait(3s)
+  tab.click("Unwind")
+  expect becomes_true(15s, () => tab.count(css(".running")) == 0)
+  _ = fill_until(tab, 0)
+  throw(tab, 11.0)
+  reload(tab)
+  expect done(tab) == ["Over"]
+}
+
 test "dares from before swings were kept are still there" {
   tab = open_blank_tab()
   tab.store(:local, "dares", `{"edition":2,"feats":{"bests":[["over",0],["dizzy",174]]}}`)
