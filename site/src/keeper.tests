@@ -3,7 +3,7 @@ import ./app { carry_to, catch_resting_seat, shows_seat_at }
 import ./dare_list { done, news, open_still, snap }
 import ./kept { kept_text }
 import ./last_throw { fairness, figures }
-import ./progress { forget_in, reload }
+import ./progress { forget_in, only_backward, reload }
 
 with test_tabs
 
@@ -158,6 +158,27 @@ test "a swing that was kept before the storage filled up gives way to a dare" {
   throw(tab, 11.0)
   reload(tab)
   expect done(tab) == ["Over"]
+}
+
+// Over needs 49 characters if it's the first dare, and 11 if it isn't. The swing is another tab's,
+// sound or not, and the room is on each side of where the answer changes.
+test "the dares are saved just when they'd fit alone, and the swing goes only if it has to" {
+  set_time_limit(120s)
+  (earlier, needed) = each<(Text?, Int)>((none, 49), (only_backward, 11))
+  swing = each<Text>("?", kept_text(2, 2, `"over"`))
+  taken = "swing".size + swing.size
+  free = each([needed - taken - 1, max(needed - taken, 0), needed - 1, needed].filter(n => n >= 0))
+  tab = open_still()
+  tab.store(:local, "dares", earlier)
+  snap(tab, 11.0)
+  tab.store(:local, "swing", swing)
+  filler = fill_until(tab, free)
+  wait(2s)
+  would_fit = free + taken >= needed
+  expect says_unsaved(tab) == not would_fit and tab.stored(:local, "other") == filler
+  expect (tab.stored(:local, "swing") == swing) == (free >= needed or not would_fit)
+  reload(tab)
+  expect done(tab).has("Over") == would_fit and done(tab).has("Backward") == (earlier is not none)
 }
 
 test "dares from before swings were kept are still there" {

@@ -16,7 +16,7 @@ pub fn forget_in(tab: BrowserTab, answer: Str = "Forget them") {
   tab.click(answer)
 }
 
-const only_backward = `{"edition":0,"feats":{"bests":[["backward",0]]}}`
+pub const only_backward = `{"edition":0,"feats":{"bests":[["backward",0]]}}`
 
 test "two tabs keep each other's dares through a reload, until they're forgotten" {
   set_time_limit(120s)
