@@ -23,6 +23,9 @@ claim never uses Winding.resumed except [resting.hang]
 claim never uses resting.hang except [keeper.load]
 claim never uses keeper.load except [game.first_opening]
 
+// Only these two write to the browser's storage, and each claims which keys are its own.
+claim never uses Storage.set except [progress.save, keeper.write]
+
 // The dares are forgotten only when the player has said yes to that.
 claim never uses Book.forget except [progress.forget]
 claim before progress.forget() { dialog.confirm returned true }

@@ -66,6 +66,7 @@ pub fn start_over() {
   @trail = Trail()
   @grab = none
   progress.clear_news()
+  progress.retry_save()
   keeper.keep(@playground, @monitor)
 }
 
@@ -122,5 +123,6 @@ pub fn perform(stunt: Stunt) {
   @playground.perform(stunt)
   @has_played = true
   progress.clear_news()
+  progress.retry_save()
   keeper.keep(@playground, @monitor)
 }

@@ -17,6 +17,13 @@ var latest: Save? = none
 
 fn read() -> Text? { Storage.get(:local, swing_key) }
 
+fn write(text: Str?) -> ignorable Bool {
+  // The dares, and whatever other pages have stored, are never touched.
+  claim before Storage.set(_, written, _) { written == "swing" }
+
+  Storage.set(:local, swing_key, text)
+}
+
 pub fn load() -> Opening {
   // Opening a tab changes nothing that's saved.
   claim never uses Storage.set
@@ -27,11 +34,11 @@ pub fn load() -> Opening {
 
 // The swing has just been played with, so it's now the one that's kept.
 pub fn keep(playground: Playground, monitor: Monitor) {
-  claim before Storage.set(_, written, _) { written != "dares" }
+  claim before Storage.set(_, written, _) { written == "swing" }
 
   now = Kept(playground, monitor, @tab_id)
   text = json.encode(now)
-  is_saved = Storage.set(:local, swing_key, text)
+  is_saved = write(text)
   @latest = Save { kept: now, stored: if is_saved { text } else { read() } }
 }
 
@@ -45,4 +52,12 @@ pub fn keep_up(playground: Playground, monitor: Monitor) {
 
   // A seat that's still flying mustn't overwrite a swing that has been played with since.
   if read() == before.stored { keep(playground, monitor) } else { @latest = none }
+}
+
+// Lends the swing's room to something that matters more. It's put back if it still fits.
+pub fn give_way_to(save: fn()) {
+  swing = read() else return
+  write(none)
+  save()
+  write(swing)
 }

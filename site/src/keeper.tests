@@ -141,7 +141,7 @@ fn says_unsaved(tab: BrowserTab) -> Bool { tab.has_text(css(".dares"), "couldnâ€
 test "a dare is saved when there's room for it or for the swing, but not for both" {
   set_time_limit(120s)
   tab = open_still()
-  filler = fill_until(tab, each(60, 100, 140, 160, 180))
+  filler = fill_until(tab, each(60, 100, 115, 140, 160, 180))
   always(() => not says_unsaved(tab), () => throw(tab, 11.0))
   reload(tab)
   expect done(tab) == ["Over"] and tab.stored(:local, "other") == filler
@@ -156,6 +156,19 @@ test "a swing that was kept before the storage filled up gives way to a dare" {
   expect becomes_true(15s, () => tab.count(css(".running")) == 0)
   _ = fill_until(tab, 0)
   throw(tab, 11.0)
+  reload(tab)
+  expect done(tab) == ["Over"]
+}
+
+test "a dare that couldn't be saved gets any room that's freed, before the swing does" {
+  set_time_limit(120s)
+  tab = open_still()
+  _ = fill_until(tab, 0)
+  throw(tab, 11.0)
+  expect says_unsaved(tab)
+  tab.store(:local, "other", none)
+  _ = fill_until(tab, 160)
+  tab.click(each("Push", "Start over"))
   reload(tab)
   expect done(tab) == ["Over"]
 }

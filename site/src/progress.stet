@@ -1,13 +1,17 @@
 // The dares that the player has done, which the browser keeps, and the news of the latest throw.
+import json
 import storage
+import ./keeper
 import ./rules/book { Book }
 import ./rules/dares { Dare, Feats }
 
 // A dare that has just been done for the first time, or else done better.
 pub data News { key dare: Dare, is_first: Bool }
 
-live saved = storage.slot("dares", Book(), shows_notice: false, on.outside_change: share())
-pub live has_failed_to_save = @saved.has_failed
+// The slot only reads. Before a save it would store a note of its own, in the room that a dare
+// needs.
+live saved = storage.slot("dares", Book(), on.outside_change: share())
+pub var has_failed_to_save = false
 
 // Two tabs that save at the same moment can overwrite each other. So each has its own copy too, and
 // puts back whatever it hears has gone missing.
@@ -20,14 +24,34 @@ pub var news = List<News>()
 
 // Brings this tab's book and the saved one up to date with each other.
 pub fn share() {
+  // The dares are never left unsaved without asking for the swing's room.
+  claim if @has_failed_to_save { keeper.give_way_to called }
+
   @saved.read_again()
   if @saved.value.edition > @book.edition { clear_news() }
   @book.merge(@saved.value)
+  @has_failed_to_save = false
 
   // A needless save could overwrite another tab's.
-  if @book == @saved.value and not @saved.has_failed { return }
-  known = @book
-  @saved.change(it => it.merge(known))
+  if @book == @saved.value { return }
+  save()
+  if @has_failed_to_save { keeper.give_way_to(() => save()) }
+}
+
+// What was there is set aside if it couldn't be read, and if there's room once the dares are in.
+fn save() {
+  claim before Storage.set(_, written, _) { written == "dares" or written == "dares.unread" }
+
+  unread = if @saved.is_unreadable { Storage.get(:local, "dares") } else { none }
+  @has_failed_to_save = not Storage.set(:local, "dares", json.encode(@book))
+  if unread is some(text) and not @has_failed_to_save {
+    _ = Storage.set(:local, "dares.unread", text)
+  }
+}
+
+// Room may have been freed since, and the dares get it before the swing does.
+pub fn retry_save() {
+  if @has_failed_to_save { share() }
 }
 
 pub fn clear_news() { @news.clear() }

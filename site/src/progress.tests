@@ -125,10 +125,24 @@ test "the page plays on if the browser can't save, and saves once it can" {
   expect done(tab) == ["Over", "Backward"]
 }
 
+test "a tab that has failed to save its dares saves them after another tab has saved some" {
+  set_time_limit(120s)
+  tab = open_still()
+  tab.set_storage_full(true)
+  throw_afresh(tab, 11.0)
+  tab.set_storage_full(false)
+  tab.store(:local, "dares", only_backward)
+  wait(200ms)
+  expect not tab.has_text(css(".dares"), "couldn’t save")
+  reload(tab)
+  expect done(tab) == ["Over", "Backward"]
+}
+
 test "the page plays and saves if what was saved can't be read" {
   set_time_limit(120s)
   tab = open_blank_tab()
-  tab.store(:local, "dares", each("\{oops", "[]", `{"feats":{"bests":[["dizzy","fast"]]}}`))
+  damaged = each("\{oops", "[]", `{"feats":{"bests":[["dizzy","fast"]]}}`)
+  tab.store(:local, "dares", damaged)
   tab.visit("/")
   tab.set_frame_rate(12)
   tab.set_reduced_motion(true)
@@ -136,5 +150,5 @@ test "the page plays and saves if what was saved can't be read" {
   expect tab.is_visible("0 of 8 done")
   throw_afresh(tab, 11.0)
   reload(tab)
-  expect done(tab) == ["Over"]
+  expect done(tab) == ["Over"] and tab.stored(:local, "dares.unread") == damaged
 }
