@@ -15,11 +15,48 @@ async function expectPartsToDiffer(page, parts) {
   }
 }
 
+const rules = [1, 2, 3, 4, 5, 6, 7, 8, 9].map((number) => `.sign li:nth-child(${number})`);
+const buttons = ["Throw", "Shove", "Twist", "Wind up", "Unwind", "Sound"].map(button);
+
+function button(label) {
+  return `button[aria-label="${label}"]`;
+}
+
+// Which of these look plainly different after an act, and not just by a shade.
+async function changedBy(page, selectors, act) {
+  const before = [];
+  for (const selector of selectors) before.push(await page.pixels(selector));
+  await act();
+  await page.run(() => Promise.allSettled(document.getAnimations().map((fade) => fade.finished)));
+  const changed = [];
+  for (const [i, selector] of selectors.entries()) {
+    const after = await page.pixels(selector);
+    const count = after.filter((pixel, at) => Math.abs(pixel - before[i][at]) > 0.5).length;
+    if (count > 100) changed.push(selector);
+  }
+
+  return changed;
+}
+
+async function hurl(page) {
+  await page.click("Hurl");
+  await page.until(() => document.querySelector(".sign p").textContent === "3 of 9 broken");
+}
+
+// The swing stops for good when its frames do, partway through the stunt.
+async function windUpAndPause(page) {
+  await page.click("Wind up");
+  await page.until(() => {
+    if (parseInt(document.querySelector(".twisted dd").textContent) < 10) return false;
+    window.requestAnimationFrame = () => 0;
+    return true;
+  });
+}
+
 for (const theme of ["light", "dark"]) {
   const media = { "forced-colors": "active", "prefers-color-scheme": theme, "prefers-reduced-motion": "reduce" };
   await withPage(media, async (page) => {
-    await page.click("Hurl");
-    await page.until(() => document.querySelector(".sign p").textContent === "3 of 9 broken");
+    assert.deepEqual(await changedBy(page, rules, () => hurl(page)), [rules[1], rules[2], rules[5]]);
     const lined = await page.run(() =>
       [...document.querySelectorAll(".sign li, .sign li *")]
         .filter((element) => getComputedStyle(element).textDecorationLine === "line-through")
@@ -31,5 +68,11 @@ for (const theme of ["light", "dark"]) {
       "No throwing it over the bar",
     ]);
     await expectPartsToDiffer(page, ["hanging", "wrapped"]);
+
+    // Everything else that the page marks with a color.
+    assert.deepEqual(await changedBy(page, buttons, () => page.click("Twist")), ["Throw", "Twist"].map(button));
+    assert.deepEqual(await changedBy(page, buttons, () => page.click("Sound")), [button("Sound")]);
+    assert.deepEqual(await changedBy(page, buttons, () => windUpAndPause(page)), [button("Wind up")]);
+    await expectPartsToDiffer(page, ["hanging", "wrapped", "twisted"]);
   });
 }
