@@ -45,12 +45,15 @@ async function hurl(page) {
 
 // The swing stops for good when its frames do, partway through the stunt.
 async function windUpAndPause(page) {
-  await page.click("Wind up");
-  await page.until(() => {
-    if (parseInt(document.querySelector(".twisted dd").textContent) < 10) return false;
-    window.requestAnimationFrame = () => 0;
-    return true;
+  await page.run(() => {
+    const request = window.requestAnimationFrame;
+    window.requestAnimationFrame = (draw) => {
+      window.isPaused = parseInt(document.querySelector(".twisted dd").textContent) >= 10;
+      return window.isPaused ? 0 : request(draw);
+    };
   });
+  await page.click("Wind up");
+  await page.until(() => window.isPaused);
 }
 
 for (const theme of ["light", "dark"]) {

@@ -13,6 +13,10 @@ button { font-weight: 600 }
 
 .segmented [aria-pressed="true"], button.running { color: var(--paper); background: var(--ink) }
 
+@media (forced-colors: active) {
+  .segmented [aria-pressed="true"], button.running { forced-color-adjust: none; color: Canvas; background: CanvasText }
+}
+
 kbd {
   min-width: 0;
   padding: 0;

@@ -29,6 +29,14 @@ strong { display: inline-block; color: var(--chain); font-size: 1.5rem; line-hei
 .length { display: flex; height: 7px; margin: 0.2rem 0 0.3rem; border-radius: 4px; overflow: hidden }
 .length span { background: var(--part) }
 
+/* A theme may have only two colors that contrast, so the parts are solid, hollow and striped. */
+@media (forced-colors: active) {
+  .length { forced-color-adjust: none; outline: 1px solid CanvasText }
+  .length .hanging { background: CanvasText }
+  .length .wrapped { background: Canvas }
+  .length .twisted { background: repeating-linear-gradient(90deg, CanvasText 0 2px, Canvas 0 4px) }
+}
+
 dl { display: grid; grid-template-columns: repeat(3, 1fr); gap: 0 }
 dt { color: var(--part, #c9c5d6); font-size: 0.75rem }
 dd { font-weight: 600; white-space: nowrap }

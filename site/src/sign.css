@@ -32,6 +32,11 @@ s {
   text-decoration: none;
 }
 
+/* Forced colors take backgrounds away. */
+@media (forced-colors: active) {
+  s { text-decoration: line-through 2px }
+}
+
 @media (prefers-reduced-motion: no-preference) {
   s { animation: cross-out 500ms ease-out }
 }
