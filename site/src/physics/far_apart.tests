@@ -70,6 +70,14 @@ test "however far apart the counts, any play leaves a swing that comes back and 
 }
 
 // The hook that leads would make ten, so it has to wait on the bar for the other.
+test "a seat that's nine wraps apart can be flicked over the bar, and is never ten apart" {
+  (left, right, direction) = each((5, -4, -1), (4, -5, 1), (-5, 4, 1), (-4, 5, -1))
+  var playground = reloaded(Counts { left, right })
+  playground.let_go(frame.forward * (each(5.0, 14.0) * F64(direction)))
+  wait(edit playground, 2.0)
+  expect wraps(playground.swing) == (left + direction, right + direction)
+}
+
 test "a seat that's nine wraps apart can be dragged over the bar by either end" {
   (left, right, direction) = each((5, -4, -1), (4, -5, 1), (-5, 4, 1), (-4, 5, -1))
   end = each(Side.left, Side.right)

@@ -198,7 +198,7 @@ test "rough play that wedges the seat without the chains' bunching or a shake ca
 }
 
 test "a seat that snags against the bar shakes itself loose, without a hand" {
-  var playground = after_rough_play(each(1502, 1911, 3108, 3701, 5211))
+  var playground = after_rough_play(each(1502, 1911, 3108, 3701, 5211, 1570, 3883, 4487))
   advance_lawfully(edit playground, 3.0)
   expect playground.swing.least_slack() > -0.003
 }
