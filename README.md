@@ -6,7 +6,7 @@ which only count by hand. It's a web page, written in Stet and drawn on a 2D can
 experimental, and this one has only been tried in Chromium.
 
     stet run --watch    # serves it at http://127.0.0.1:8080, with Node 22.15 or later
-    stet test           # the page tests need Chromium
+    stet test           # the page tests need Chromium, and --scripts adds the one of forced colors
     stet prove
 
 ## How to play
@@ -93,12 +93,16 @@ throws earn nothing. It stays helped until Unwind has finished freeing it, or un
 Unwind that's interrupted, or that gives up, hasn't finished. A reload doesn't end the help.
 
 Dares and bests are kept in the browser, through Start over and a reload, and are shared by its tabs.
-Only **Forget my dares** takes any away. It asks first, and a throw from before it earns nothing more,
-in any tab. If the browser can't save, the page says so, and keeps them until it's closed. If what's
-saved can't be read, it starts with none done.
+Only **Forget my dares** takes any away, but see Limits. It asks first, and a throw from before it earns
+nothing more, in any tab. If the browser can't save, the page says so, keeps them until it's closed, and
+tries again at the next play. If what's saved can't be read, it starts with none done.
 
 In a narrow window the counts and the report come straight under the swing, and the close-up of the
 bar is in the bottom right corner.
+
+With forced (high-contrast) colors, a broken rule has a plain line through it. In a chain's bar the
+hanging part is solid, the wrapped part hollow and the twisted part striped. The chosen grip and the
+running stunt are in reverse.
 
 ### Coming back
 
@@ -120,8 +124,12 @@ seat flying on by itself. A tab that's open keeps its own swing, whatever the ot
 
 If the browser can't save the swing, the page plays on without a word. If what's kept can't be read,
 or is impossible, the page opens with a new swing and a clean sign. It's impossible if a chain has
-more than five wraps, or if the sign has a rule crossed out twice or doesn't fit the counts, as when a
-wrapped swing has never been over the bar.
+more than five wraps, if the chains have five each in opposite ways, or if the sign has a rule crossed
+out twice or doesn't fit the counts, as when a wrapped swing has never been over the bar.
+
+Dares come first. Whenever they'd fit in the browser's storage without the kept swing, they're saved,
+and the swing is dropped without a word. It stays if both fit, or if the dares wouldn't fit anyway.
+What other pages have stored is never touched.
 
 ## The rules that it keeps
 
@@ -143,6 +151,10 @@ wrapped swing has never been over the bar.
    shows any twisted length, unless the seat is jammed with its middle within 70 cm of the bar's axis.
 7. A seat that nothing touches settles, and stays settled. Two and a half minutes after it's let go, or
    after the page opens, whatever motion it has left is stopped, so Spin shows 0 rpm from then on.
+8. One press of Unwind frees any swing that can be reached or come back to, and ends the help. An
+   ordinary swing takes a few seconds, and none may take more than a minute.
+9. The counts are never ten apart, since at +5 and −5 the seat couldn't reach the free end to be freed.
+   So when a swing that's nine apart goes over, the hook that would make ten waits for the other.
 
 ### Proved
 
@@ -162,6 +174,14 @@ all that the page draws and shows.
   can't happen while its hook is alongside the bar. Which chains lean far enough is only tested.
 - The twist is read at every step, whatever the wraps are, and its count follows the readings. That
   they're close enough together not to miss a turn is only tested.
+- The counts are never more than nine apart. A step that would make ten is refused, and that the seat
+  then goes on over the bar is only tested.
+
+**Settling**
+
+- From 150 seconds after the seat was last held or given a stunt, or after the page opens, no step moves
+  it or changes a count, and it has no speed or spin. It isn't stopped that way any sooner, or while
+  it's held. That it has all but come to rest by then, and that its twist has run out, are only tested.
 
 **Lengths**
 
@@ -174,12 +194,12 @@ all that the page draws and shows.
 
 **Buttons**
 
-- Unless it's interrupted, Unwind doesn't let go until every wrap and twist is out, or 25 seconds have
-  passed. That it frees the swing isn't proved, and it doesn't always: see Limits.
+- Unless it's interrupted, Unwind doesn't let go until every wrap and twist is out, or a minute has
+  passed. That it frees the swing in that time is only tested.
 - Unless it's interrupted, a throw button throws the seat within four seconds, whatever state the swing
   is in. How hard it throws, and where the seat goes, is only tested.
 - A stunt makes the swing helped. Short of Start over, the help ends just when Unwind finishes within
-  its 25 seconds, with every wrap and twist out.
+  its minute, with every wrap and twist out.
 
 **Reports, dares and the sign**
 
@@ -201,13 +221,15 @@ all that the page draws and shows.
 **Coming back**
 
 - A kept swing is restored whole or not at all: with exactly the counts, the crossed-out rules and the
-  help that were saved, and no turn of twist. One with more than five wraps is never restored. That the
-  seat has settled with those counts, within its chains' reach, is checked each time that it's hung.
+  help that were saved, and no turn of twist. One with more than five wraps, or with counts ten apart,
+  is never restored. That the seat has settled with those counts, within its chains' reach, is checked
+  each time that it's hung.
 - That every real swing is restored, that the page saves the latest one and opens with it, and which
   tab's is kept, are only tested.
-- Of rule 5, it's proved only that loading the swing saves nothing, and that saving it never writes
-  over the dares. That damage never stops the page is only tested. In storage that's nearly full, the
-  swing can take the room that a new dare needs, which is a bug in REVIEWS.md.
+- Loading the swing saves nothing, and saving it never writes over the dares. The page writes to no key
+  but `swing`, `dares` and `dares.unread`, which holds dares that couldn't be read.
+- A save of the dares never ends in failure without the swing having been asked to give way. That it
+  does give way, that the dares are then saved, and that damage never stops the page, are only tested.
 
 ### Checked at every step
 
@@ -227,13 +249,16 @@ to finish. Judging the passes in between, and the check's measurements, are only
   without freezing, and that a seat with one or two wraps doesn't climb over while it's held a meter
   or more out, at up to the bar's height.
 - The motion: the pendulum's period, slack throws and crashes, the lift and the back-and-forth of a
-  twist, one-chain wraps, and that a free swing doesn't gain noticeable energy.
+  twist, one-chain wraps, that a free swing doesn't gain noticeable energy, and that rubbing never speeds
+  up a seat's turning.
+- That a twist runs out within two minutes, after Wind up on every pair of counts, and after random
+  twists and throws by hand.
 - What the throw buttons do. Each is pressed at all 49 pairs of counts within the limits, and on
   seats that swing, spin and tumble at random. Every pass over the bar is checked, and so is that the
   hand has let go before it. Outside the limits, it's checked that the seat flies off.
 - That Unwind gives back all of the length after random stunts, hard flicks, play beyond the end and
-  hauling of twisted chains, from seats that once wedged or froze, and from every pair of counts from
-  −4 to +4 that are up to seven apart.
+  hauling of twisted chains, from seats that once wedged or froze, from every pair of counts from −4 to
+  +4 with a twist, and after rough play and reloads on counts that are five to nine apart.
 - That an untwisted chain that has settled is drawn going round the bar as often as the figures say,
   and twisted ones round each other, that a chain that misses the bar is drawn clear of its end, and
   that a slack one that's held up beyond the end is drawn with all its loops on the bar.
@@ -243,13 +268,14 @@ to finish. Judging the passes in between, and the check's measurements, are only
 - That each dare can be done with a mouse, and with one finger on a phone.
 - Two tabs, reloads, forgetting in mid-throw, and storage that's full or unreadable. What's put in the
   live region is tested, but no screen reader has been tried.
-- That all 121 pairs of counts from −5 to +5 come back hanging still, that Unwind then frees those that
-  are up to seven apart, and that no haul or flick gives a chain a sixth wrap.
+- That all 119 possible pairs of counts come back hanging still, that Unwind then frees each of them,
+  and that no haul or flick gives a chain a sixth wrap.
 - That a swing that's left at any moment of random play comes back, and that a damaged one is refused
   or can be played. On the page: reloads in mid-throw and mid-stunt, seats that fly in two tabs at once,
-  storage that's full, and a damaged swing that fills it.
+  storage that's full or has just enough room for a dare, and a damaged swing that fills it.
 - The page: its figures, the seat's place on the canvas, the sign, the keys, touch, interrupted
-  gestures and a phone's layout. Which noises are made is tested, but not how they sound.
+  gestures and a phone's layout. Which noises are made is tested, but not how they sound. Forced colors
+  are tested in light and dark, as Chromium emulates them.
 
 ### Limits
 
@@ -267,31 +293,37 @@ A seat that has overshot its chains is reeled in at once, which in rough play ha
 The twist is the seat's turn as it's seen along the chains. So it can change by about half a turn in
 an instant, when the seat cartwheels or swings out in line with the bar.
 
-A hard throw by hand can jam a seat that's wound right up to the bar, and it then stays there until a
-button or the pointer takes hold of it. Under four wraps, most of a turn of twist can wedge too. A
-hurl the other way frees that, and so does Unwind, which freed the seat after each of about 40,000
-sessions of rough random play. It can't free counts that are eight or more apart, such as +4 and −4.
-A player can get there on purpose, by leading the seat round the free end again and again so that one
-chain goes over without the other. Such a swing comes back like any other, and Unwind still can't free
-it. Start over always works.
+A seat can jam near the bar, and it then stays there until a button or the pointer takes hold of it. A
+twist jams with it, and may have many turns: random play has left twelve. It doesn't take a hand.
+Hurl three times, Wind up and Hurl sticks at +4 and +4 with 1.9 turns, and Wind up alone leaves most of
+a turn at +4 and +4, or at +3 and +4. The furthest jam that's been seen was 59 cm from the bar's axis.
+Unwind frees a jam, and a hurl the other way often does. A jammed seat may rattle until rule 7 stops it.
+
+Unwind would give up after a minute, and leave the swing helped. No swing is known that does that. In
+60,000 sessions of rough play on counts that were five to nine apart, the longest took 24 seconds.
 
 A hard throw can also leave the seat lying on the bar, with a hook above it, so that it never comes
 down. A throw button usually lifts it off first, but may take a chain over the bar in doing so.
 
 A seat that straddles the bar can have both hooks below it for an instant, with one chain over, and
 then slide off and take the other over too. It's judged in that instant, so it earns Lopsided though
-its report ends at +1 and +1. That was 3 of 720 flicks in a sweep, all with Shove.
+its report ends at +1 and +1. It's rare, and has only been seen with Shove.
 
-If a tab has failed to save its dares and another tab then saves some, the first can't save them again
-until it's reloaded, and goes on saying so.
+If the dares have ever been forgotten, and the site's data is cleared while a tab is frozen or has been
+left for another page, waking that tab wipes any dares that other tabs have earned since. It takes them
+for dares from before the forgetting. A tab that's awake when the data is cleared does no harm.
 
 A browser has no lock on its storage. So if two tabs save their swings within a few milliseconds, the
-one that's kept may be the wrong one, until either is next played with. A browser that's killed
-outright can lose its last minute of saves.
+one that's kept may be the wrong one, until either is next played with.
+
+A browser that's killed outright can lose its last minute of saves, both the swing and the dares.
+
+On a very small phone, such as 375 by 553, a long remark takes two lines, and the title's panel then
+covers the bar. The close-up still shows its wraps.
 
 ## The code
 
-Everything is in site/src.
+Everything is in site/src, apart from the script in test/ that looks at the page with forced colors.
 
 - **rules/** counts turns, shares out length and judges the dares, in whole numbers.
 - **physics/** hangs a rigid seat from that length, 480 steps a second. It has the hand and the
@@ -310,4 +342,5 @@ out toasts, since one throw can break three rules or earn three dares, and their
 the swing or its report. The dares are a checklist with nothing to sort, so they aren't a data_table.
 The camera's keys are shortcuts, since gestures.key ignores a key while a button has the focus.
 The swing is kept with plain Storage and not in a slot. A slot follows the other tabs, and sets aside a
-copy of what it can't read, which could take the room that the dares need.
+copy of what it can't read, which could take the room that the dares need. The dares are read
+through a slot but written with plain Storage, since a slot stores a note of its own before it saves.
