@@ -5,6 +5,7 @@ import widgets/shortcuts
 import ./game
 import ./grab { Grip }
 import ./physics/stunts { Stunt }
+import ./progress
 import ./screen
 import ./sound
 
@@ -34,12 +35,17 @@ fn turning_by(pixels: F64) -> Motion { Motion { x: 0.0, y: 0.0, dx: pixels } }
 
 fn zooming_by(factor: F64) -> Motion { Motion { x: 0.0, y: 0.0, scale: factor } }
 
+fn perform(stunt: Stunt) {
+  progress.retry_save()
+  game.perform(stunt)
+}
+
 // A key that's held down would start its stunt over and over, and never finish it.
 pub fn press_key(event: KeyEvent) {
   if event.repeat { return }
   match @listener.press(event, @commands) {
     some(:grip(grip)) => game.choose_grip(grip)
-    some(:stunt(stunt)) => game.perform(stunt)
+    some(:stunt(stunt)) => perform(stunt)
     some(:look(motion)) => screen.look_around(motion)
     none => return
   }
@@ -76,7 +82,7 @@ pub view Controls() {
         <button
           aria-label={stunt.label}
           class.running={@performing == stunt}
-          on.click={game.perform(stunt)}
+          on.click={perform(stunt)}
         >
           {stunt.label}<kbd>{stunt.shortcut.upper_ascii()}</kbd>
         </button>

@@ -123,6 +123,5 @@ pub fn perform(stunt: Stunt) {
   @playground.perform(stunt)
   @has_played = true
   progress.clear_news()
-  progress.retry_save()
   keeper.keep(@playground, @monitor)
 }

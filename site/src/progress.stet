@@ -8,8 +8,7 @@ import ./rules/dares { Dare, Feats }
 // A dare that has just been done for the first time, or else done better.
 pub data News { key dare: Dare, is_first: Bool }
 
-// The slot only reads. Before a save it would store a note of its own, in the room that a dare
-// needs.
+// The slot only reads. To save, it first stores a note of its own, in room that a dare may need.
 live saved = storage.slot("dares", Book(), on.outside_change: share())
 pub var has_failed_to_save = false
 

@@ -7,9 +7,8 @@ import ./hand { Hand }
 import ./stunts { Performance, Stunt, is_throw }
 import ./swing { Impacts, Swing, is_counted, is_unmoved, keeps_its_loops, step_seconds }
 
-// Two and a half minutes, by when drag has left a free swing with a millimeter or two. The limits
-// near the bar are rough enough to keep a jammed seat rattling, so whatever is left is then
-// stopped.
+// After two and a half minutes, drag has left a free swing with a millimeter or two. But the limits
+// near the bar are rough enough to keep a jammed seat rattling, so any seat is then stopped.
 const settling_steps = 72_000
 
 pub type Playground {
@@ -32,6 +31,7 @@ pub type Playground {
 
   // A seat that's being held or played with is never taken to have settled.
   claim if @hand is not none or @performance is not none { @idle_steps == 0 }
+  claim every method except [advance, step] { @idle_steps == 0 }
 
   // A throw goes on only while nothing holds the seat, and its report keeps up with the counts.
   claim if @flight is some(thrown) and not thrown.has_ended {
@@ -52,6 +52,7 @@ pub fn Playground.new(swing: Swing = Swing {}, is_helped: Bool = false) -> Playg
   require swing.is_possible()
   claim identical(result.swing, swing) and result.is_helped == is_helped
   claim result.hand is none and result.performance is none and result.flight is none
+  claim result.idle_steps == 0
 
   Playground { swing, is_helped, droops: [Droop(swing, :left), Droop(swing, :right)] }
 }
@@ -170,8 +171,7 @@ fn Playground.step(edit self) -> Impacts {
     @flight is some(now) and now.has_followed(was, @swing)
   }
 
-  // From 150 seconds after it was last touched, the seat doesn't move or spin. Until then it's
-  // free.
+  // The seat is free until 150 seconds after it was last touched, and then doesn't move or spin.
   claim @idle_steps == (if @hand is none { min(old @idle_steps + 1, 150 * 480) } else { 0 })
   claim if @idle_steps == 150 * 480 {
     is_unmoved(old @swing, @swing) and @swing.seat.is_stopped()
