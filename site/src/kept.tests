@@ -2,9 +2,9 @@ import random
 import vectors { vec3 }
 import ./monitor { Rule }
 import ./physics/frame
+import ./physics/helpers { wraps }
 import ./physics/playground { within }
 import ./physics/stunts { Stunt }
-import ./physics/swing { wraps }
 
 // `broken` is the inside of a JSON list.
 pub fn kept_text(left: Int, right: Int, broken: Str) -> Text {

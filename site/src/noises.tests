@@ -1,4 +1,4 @@
-import ./physics/swing { launched }
+import ./physics/helpers { launched }
 
 fn heard_after(speed: F64) -> List<Noise> {
   var swing = launched(speed), heard = List<Noise>()

@@ -6,10 +6,11 @@ import ../rules/chains { Side }
 import ../rules/report { Counts }
 import ./contacts
 import ./frame
-import ./playground { Playground, expect_full_length, step_lawfully, within }
+import ./helpers { expect_full_length, wraps }
+import ./playground { Playground, step_lawfully, within }
 import ./resting
 import ./stunts { Stunt }
-import ./swing { step_seconds, wraps }
+import ./swing { step_seconds }
 
 // The page may be left at any step, so each pair of counts that shows has to be able to come back.
 fn wait(edit playground: Playground, seconds: F64) {

@@ -1,44 +1,23 @@
 import vectors { vec3 }
-import ./playground { Playground, play }
+import ./helpers { after_throw, changes, earned, flight_of, play, report_of, throw_level, wraps }
+import ./playground { Playground }
 import ./stunts { Stunt }
-import ./swing { wraps }
-
-// Catches the seat where it is, and throws it level. Forward is positive.
-pub fn throw_level(edit playground: Playground, speed: F64) {
-  playground.hold(:carrying(playground.swing.seat.position))
-  playground.let_go(frame.forward * speed)
-}
-
-pub fn after_throw(speed: F64) -> Playground {
-  var playground = Playground()
-  throw_level(edit playground, speed)
-  playground.advance(6.0)
-  playground
-}
 
 // Winds the seat to this many turns with the Twist grip, holds it still and lets go.
-pub fn twist_and_let_go(edit playground: Playground, turns: F64) {
+fn twist_and_let_go(edit playground: Playground, turns: F64) {
   playground.hold(:winding(turns * tau))
   playground.advance(7.0)
   playground.let_go(none)
 }
 
 // Carries the seat round the bar, between two angles forward from straight down.
-pub fn carry(edit playground: Playground, from: Int, to: Int) {
+fn carry(edit playground: Playground, from: Int, to: Int) {
   for degrees in from..=to by 5 {
     playground.hold(:carrying(frame.around_bar(0.0, F64(degrees).to_radians(), 1.2)))
     playground.advance(0.05)
   }
 
   playground.advance(0.5)
-}
-
-pub fn flight_of(playground: Playground) -> Flight { playground.flight else panic("no throw") }
-
-pub fn report_of(playground: Playground) -> Report { flight_of(playground).report }
-
-pub fn changes(playground: Playground) -> (Int, Int) {
-  (report_of(playground).changes.left, report_of(playground).changes.right)
 }
 
 test "a throw's speed, height and changes are reported" {
@@ -144,8 +123,6 @@ test "an Unwind that's interrupted leaves the swing helped, though its counts ar
   playground.advance(30.0)
   expect playground.is_helped and flight_of(playground).release.is_helped
 }
-
-pub fn earned(playground: Playground) -> List<Dare> { flight_of(playground).earned.done() }
 
 expect earned(after_throw(6.0)) == []
 expect earned(after_throw(9.6)) == [:over, :just_enough]

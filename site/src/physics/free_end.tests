@@ -4,10 +4,11 @@ import random
 import vectors { vec3 }
 import ../rules/chains { Side }
 import ./frame { Vector, bar_height }
-import ./playground { Playground, expect_full_length, play, step_lawfully, within }
+import ./helpers { expect_full_length, hung_with, play, run, wraps }
+import ./playground { Playground, step_lawfully, within }
 import ./seat { Seat }
-import ./stunts { Stunt, hung_with }
-import ./swing { Swing, run, step_seconds, wraps }
+import ./stunts { Stunt }
+import ./swing { Swing, step_seconds }
 
 // A playground, and each pair of counts that it has shown in turn.
 data Session { playground: Playground, counts: List<(Int, Int)> }

@@ -1,26 +1,5 @@
 import vectors { vec3 }
-import ./referee { expect_lawful_step }
-import ./swing { run, wraps }
-
-pub fn hold(edit swing: Swing, hand: Hand, seconds: F64) {
-  for _ in 0..(seconds / step_seconds).to_int_clamped() {
-    before = copy swing
-    hand.act(edit swing)
-    _ = swing.step(is_held: true)
-    expect_lawful_step(before, swing)
-  }
-}
-
-// Carries the seat once round the bar's axis, forward if the direction is 1 and back if it's -1.
-pub fn carry_round(edit swing: Swing, direction: F64, x: F64, radius: F64 = 0.5) {
-  for degrees in 0..=360 by 5 {
-    hold(
-      edit swing,
-      :carrying(frame.around_bar(x, F64(degrees).to_radians() * direction, radius)),
-      0.04,
-    )
-  }
-}
+import ./helpers { carry_round, hold, run, wraps }
 
 test "the seat goes where it's carried, in all three dimensions" {
   var swing = Swing {}

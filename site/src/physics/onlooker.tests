@@ -4,12 +4,12 @@ import math { pi }
 import random
 import vectors { vec3 }
 import ../rules/dares { Dare }
-import ./flight { changes, flight_of }
 import ./frame
 import ./hand { Hand }
+import ./helpers { changes, flight_of, wraps }
 import ./playground { Playground, within }
 import ./stunts { Stunt }
-import ./swing { Swing, step_seconds, wraps }
+import ./swing { Swing, step_seconds }
 
 // The counts take heights to a hundredth of a millimeter.
 fn is_below_bar(swing: Swing) -> Bool {

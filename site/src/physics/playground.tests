@@ -1,15 +1,8 @@
 import random
 import vectors { vec3 }
 import ./frame
+import ./helpers { expect_full_length, play, wraps }
 import ./referee { expect_lawful_step }
-import ./swing { wraps }
-
-// Does a stunt to its end and then waits, and checks every step against the rules.
-pub fn play(edit playground: Playground, stunt: Stunt, pause: F64) {
-  playground.perform(stunt)
-  while playground.performance is not none { step_lawfully(edit playground) }
-  for _ in 0..(pause / step_seconds).to_int_clamped() { step_lawfully(edit playground) }
-}
 
 pub fn step_lawfully(edit playground: Playground) {
   before = copy playground.swing
@@ -78,16 +71,6 @@ test "the swing moves the same at any frame rate" {
   for _ in 0..60 { slow.advance(1.0 / 20.0) }
   for _ in 0..432 { fast.advance(1.0 / 144.0) }
   expect slow.swing == fast.swing
-}
-
-pub fn expect_full_length(edit playground: Playground) {
-  play(edit playground, :unwind, 0.0)
-  expect not playground.is_helped
-  for side in Side.all {
-    expect playground.swing.chains.lengths(side).hanging == chains.chain_length
-  }
-
-  expect playground.swing.seat.position.y.is_near(Swing {}.seat.position.y, 0.01)
 }
 
 test "after any mischief, unwinding gives back all of the length" (moves: [(Stunt, u8); 5]) {

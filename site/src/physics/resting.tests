@@ -1,15 +1,11 @@
 import random
-import ./flight { changes, earned, throw_level }
-import ./hand { hold }
-import ./playground { Playground, expect_full_length, play, step_lawfully, within }
-import ./swing { step_seconds, wraps }
+import ./helpers { changes, earned, expect_full_length, hanging, hold, play, throw_level, wraps }
+import ./playground { Playground, step_lawfully, within }
+import ./swing { step_seconds }
+import ./hand
 
 fn hung(left: Int, right: Int) -> Swing {
   hang(Counts { left, right }) else panic("it wasn't hung")
-}
-
-fn hanging(swing: Swing) -> List<Int> {
-  Side.all.map(side => swing.chains.centimeters(side).hanging)
 }
 
 expect hung(0, 0) == Swing {}

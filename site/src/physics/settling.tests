@@ -4,10 +4,10 @@ import random
 import vectors { vec3 }
 import ../rules/chains { Side }
 import ../rules/report { Counts }
-import ./playground { Playground, play, within }
+import ./helpers { play, wraps }
+import ./playground { Playground, within }
 import ./resting
 import ./stunts { Stunt }
-import ./swing { wraps }
 
 // A new swing after these presses, which are six seconds apart.
 fn after_presses(presses: [Stunt]) -> Playground {

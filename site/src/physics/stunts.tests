@@ -1,14 +1,13 @@
 import random
 import extra/space { Quat }
 import ../rules/chains { Side }
-import ../rules/winding { place_at }
-import ./hand { hold }
-import ./playground {
-  Playground, after_rough_play, expect_full_length, play, step_lawfully, within,
+import ./helpers {
+  expect_full_length, hold, hung_with, is_below_bar, play, run, shows_twist, wrap_once, wrapped,
+  wraps,
 }
+import ./playground { Playground, after_rough_play, step_lawfully, within }
 import ./seat { Seat }
 import ./referee { expect_lawful_step }
-import ./swing { run, wraps }
 
 // The counts after each press, from a new swing and with six seconds after each.
 fn counts_after(presses: [Stunt]) -> List<(Int, Int)> {
@@ -87,27 +86,6 @@ fn count_pairs() -> List<(Int, Int)> {
 
 expect promised_counts.size == 49
 
-// A swing that has been wrapped by hand, so that it owes nothing to the buttons.
-fn wrapped(counts: (Int, Int)) -> Swing {
-  (left, right) = counts
-  var swing = Swing {}
-  for _ in 0..(left - right).abs() { wrap_once(edit swing, F64(left - right).sign(), 0.35) }
-  for _ in 0..right.abs() { wrap_once(edit swing, F64(right).sign(), 0.0) }
-  expect wraps(swing) == counts
-  swing
-}
-
-fn wrap_once(edit swing: Swing, direction: F64, x: F64) {
-  for degrees in 0..=360 by 5 {
-    (angle, radius) = (F64(degrees).to_radians() * direction, min(swing.reach(), 0.55))
-    hold(
-      edit swing,
-      :carrying(frame.around_bar(x + swing.rigging().top.x / 2.0, angle, radius)),
-      0.04,
-    )
-  }
-}
-
 // What each chain did, in order: 1 for a pass over the bar forward, and -1 for one backward.
 data Passes { left: List<Int> = [], right: List<Int> = [] }
 
@@ -155,10 +133,6 @@ test "each throw button does what it says, at every pair of counts" {
   }
 }
 
-fn shows_twist(swing: Swing) -> Bool {
-  Side.all.any(side => swing.chains.centimeters(side).twisted != 0)
-}
-
 test "a seat that's spinning through straight is thrown untwisted" {
   set_time_limit(120s)
   var swing = wrapped(each((0, 0), (3, 3)))
@@ -174,10 +148,6 @@ test "a seat that's turned just over half round is thrown untwisted" {
   hold(edit swing, :winding(3.4), 1.5)
   expect not shows_twist(swing)
   for stunt in throws { expect_kept_promise(swing, stunt) }
-}
-
-fn is_below_bar(swing: Swing) -> Bool {
-  Side.all.all(side => swing.chains.winding(side).place.above < 0)
 }
 
 // A seat has come down if it's below the bar, and wouldn't go over if it were left alone.
@@ -334,23 +304,6 @@ test "chains that a wild throw has left six wraps apart can be unwound" {
   var playground = Playground(swing: after_wild_throw(five_apart(), u64(seed)))
   expect wraps(playground.swing) == counts
   expect_full_length(edit playground)
-}
-
-// A swing that's given these counts outright, so that no way of getting to them is left out.
-pub fn hung_with(left: Int, right: Int) -> Swing {
-  var swing = Swing { seat: Seat { position: vec3(-0.2, 2.2, 0.0) } }
-  for (side, count) in [(Side.left, left), (Side.right, right)] {
-    for quarter in 0..=4 * count.abs() {
-      swing.chains.follow(side, place_at(90 * quarter * count.clamp(-1, 1)), false)
-    }
-
-    swing.chains.follow(side, frame.place_of(swing.seat.hook(side)), false)
-  }
-
-  swing.chains.twist.follow(swing.rigging().twist_place())
-  run(edit swing, 1.0)
-  expect wraps(swing) == (left, right)
-  swing
 }
 
 test "Unwind frees any counts up to four, whether or not they're twisted" {

@@ -1,24 +1,7 @@
 import vectors { vec3 }
 import extra/space { Quat }
+import ./helpers { launched, run, wraps }
 import ./referee { expect_lawful_step }
-
-// Runs the swing, and returns the hardest impacts that it had.
-pub fn run(edit swing: Swing, seconds: F64) -> ignorable Impacts {
-  var hardest = Impacts {}
-  for _ in 0..(seconds / step_seconds).to_int_clamped() {
-    hardest = hardest.or_harder(swing.step())
-  }
-
-  hardest
-}
-
-pub fn wraps(swing: Swing) -> (Int, Int) { (swing.chains.left.turns, swing.chains.right.turns) }
-
-pub fn launched(speed: F64) -> Swing {
-  var swing = Swing { seat: Seat { velocity: frame.forward * speed } }
-  swing.seat.set_spin(swing.orbit_spin(swing.rigging()))
-  swing
-}
 
 fn wraps_after(speed: F64) -> (Int, Int) {
   var swing = launched(speed)

@@ -1,7 +1,6 @@
 import vectors { vec3 }
-import ../physics/hand { hold }
-import ../physics/stunts { hung_with }
-import ../physics/swing { Swing, launched, step_seconds }
+import ../physics/helpers { hold, hung_with, launched }
+import ../physics/swing { Swing, step_seconds }
 import ../rules/winding { crossing }
 
 // The angle that a chain's links go through round the bar, in turns.
