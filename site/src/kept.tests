@@ -1,9 +1,7 @@
 import random
-import vectors { vec3 }
 import ./monitor { Rule }
-import ./physics/frame
 import ./physics/helpers { wraps }
-import ./physics/playground { within }
+import ./physics/rough_play { wild_goal, wild_velocity }
 import ./physics/stunts { Stunt }
 
 // `broken` is the inside of a JSON list.
@@ -75,10 +73,8 @@ test "whenever it's left, a swing comes back with the same counts, sign and help
   for _ in 0..8 {
     match chance.below(3) {
       0 => playground.perform(Stunt.all[chance.below(8)])
-      1 => playground.hold(
-        :carrying(within(edit chance, vec3(1.0, 1.75, 2.0)) + frame.upward * 1.75)
-      )
-      else => playground.let_go(within(edit chance, vec3(6.0, 12.0, 16.0)))
+      1 => playground.hold(:carrying(wild_goal(edit chance)))
+      else => playground.let_go(wild_velocity(edit chance))
     }
 
     for _ in 0..chance.below(30) {

@@ -1,53 +1,17 @@
 // What wrapped chains do when the seat is out beyond the bar's free end.
-import math { tau }
 import random
 import vectors { vec3 }
 import ../rules/chains { Side }
 import ./frame { Vector, bar_height }
-import ./helpers { expect_full_length, hung_with, play, run, wraps }
-import ./playground { Playground, step_lawfully, within }
+import ./helpers { Session, after_presses, expect_full_length, hung_with, run, wraps }
+import ./playground { Playground }
+import ./rough_play { within }
 import ./seat { Seat }
 import ./stunts { Stunt }
-import ./swing { Swing, step_seconds }
+import ./swing { Swing }
 
-// A playground, and each pair of counts that it has shown in turn.
-data Session { playground: Playground, counts: List<(Int, Int)> }
-
-fn Session.new(stunts: [Stunt]) -> Session {
-  var playground = Playground()
-  for stunt in stunts { play(edit playground, stunt, 6.0) }
-  Session { playground, counts: [wraps(playground.swing)] }
-}
-
-fn Session.position(self) -> Vector { @playground.swing.seat.position }
-
-fn Session.wait(edit self, seconds: F64) {
-  for _ in 0..(seconds / step_seconds).to_int_clamped() {
-    step_lawfully(edit @playground)
-    if @counts.last() != wraps(@playground.swing) { @counts.push(wraps(@playground.swing)) }
-  }
-}
-
-// Moves the hand along a path in a second and a half.
-fn Session.lead(edit self, path: fn(F64) -> Vector) {
-  for step in 1..=90 {
-    @playground.hold(:carrying(path(F64(step) / 90.0)))
-    @wait(1.0 / 60.0)
-  }
-}
-
-// Catches the seat, and takes it to each of these points in straight lines.
-fn Session.slide(edit self, stops: [Vector]) {
-  var from = @position()
-  for to in stops {
-    @lead(share => from.mix(to, share))
-    from = to
-  }
-}
-
-// Leads the seat once round the line of the bar, from straight below it.
-fn Session.circle(edit self, x: F64, radius: F64, direction: F64) {
-  @lead(share => frame.around_bar(x, share * tau * direction, radius))
+fn session_after(stunt: Stunt) -> Session {
+  Session(after_presses([stunt], pace: :paused(6.0)).playground)
 }
 
 test "a seat that's raised to the bar's height beyond its end keeps its wraps" {
@@ -58,7 +22,7 @@ test "a seat that's raised to the bar's height beyond its end keeps its wraps" {
     (:hurl_crooked, (1, 0), [153, 180]),
   )
 
-  var session = Session([stunt])
+  var session = session_after(stunt)
   (below, out, up) = (vec3(0.0, 1.2, 0.0), vec3(1.0, 1.2, 0.0), vec3(1.0, bar_height, 0.0))
   session.slide([below, out, up])
   session.wait(2.0)
@@ -70,7 +34,7 @@ test "a seat that's raised to the bar's height beyond its end keeps its wraps" {
 }
 
 test "with no wraps, the seat follows the hand all the way up beyond the end" {
-  var session = Session([])
+  var session = Session(Playground())
   (below, out, up) = (vec3(0.0, 1.2, 0.0), vec3(1.0, 1.2, 0.0), vec3(1.0, bar_height, 0.0))
   session.slide([below, out, up])
   session.wait(2.0)
@@ -80,7 +44,7 @@ test "with no wraps, the seat follows the hand all the way up beyond the end" {
 }
 
 test "small circles beyond the end neither add wraps nor take them off" {
-  var session = Session([:hurl])
+  var session = session_after(:hurl)
   session.slide([vec3(1.2, 1.7, 0.0), frame.around_bar(1.2, 0.0, 0.1)])
   for direction in [1.0, 1.0, 1.0, -1.0, -1.0, -1.0] { session.circle(1.2, 0.1, direction) }
   expect session.counts == [(1, 1)]
@@ -90,14 +54,14 @@ test "small circles beyond the end neither add wraps nor take them off" {
 
 test "a wide circle beyond the end takes both chains over" {
   (direction, counts) = each((1.0, (2, 2)), (-1.0, (0, 0)))
-  var session = Session([:hurl])
+  var session = session_after(:hurl)
   session.slide([frame.around_bar(0.6, 0.0, 0.7)])
   session.circle(0.6, 0.7, direction)
   expect wraps(session.playground.swing) == counts
 }
 
 test "a flick up toward the free end doesn't take a wrap off" {
-  var session = Session([:hurl])
+  var session = session_after(:hurl)
   session.slide([vec3(0.0, 1.2, 0.0)])
   session.wait(1.0)
   session.playground.let_go(vec3(4.0, 5.0, 0.0))
@@ -109,7 +73,7 @@ test "a flick up toward the free end doesn't take a wrap off" {
 // middle.
 test "a hook that's 60 cm past the end goes over at 31 cm, and is held back at 29" {
   (radius, counts) = each((0.46, (2, 2)), (0.44, (2, 1)))
-  var session = Session([:hurl])
+  var session = session_after(:hurl)
   session.slide([frame.around_bar(0.68, 0.0, radius)])
   for (from, to) in [(0.0, 2.9), (2.9, 3.25)] {
     session.lead(share => frame.around_bar(0.68, from + (to - from) * share, radius))
@@ -121,7 +85,7 @@ test "a hook that's 60 cm past the end goes over at 31 cm, and is held back at 2
 test "a seat that's pressed toward a low pass stays where it is, and comes back with the hand" {
   (stunt, count) = each((Stunt.hurl, 1), (:hurl_back, -1))
   z = each(-0.3, 0.3)
-  var session = Session([stunt])
+  var session = session_after(stunt)
   session.slide([vec3(1.2, 2.0, z), vec3(1.2, 2.65, z), vec3(1.2, 2.65, -z)])
   session.wait(2.0)
   pressed = session.position()
@@ -140,7 +104,7 @@ test "a seat that's held still beyond the end doesn't climb over" (seed: u64) {
   var chance = random.new(seed)
   count = [-2, -1, 1, 2][chance.below(4)]
   goal = vec3(1.75, bar_height - 0.2, 0.0) + within(edit chance, vec3(0.75, 0.2, 0.2))
-  var session = Session { playground: Playground(swing: hung_with(count, count)), counts: [] }
+  var session = Session(Playground(swing: hung_with(count, count)))
   session.slide([Vector { ..goal, y: 1.8 }, goal])
   session.wait(4.0)
   expect session.counts == [(count, count)]
@@ -150,8 +114,7 @@ test "a seat that's held still beyond the end doesn't climb over" (seed: u64) {
 // flicked near the line of the bar and beyond its end.
 fn after_play_beyond_end(seed: u64) -> Playground {
   var chance = random.new(seed)
-  playground = Playground(swing: hung_with(chance.below(9) - 4, chance.below(7) - 3))
-  var session = Session { playground, counts: [] }
+  var session = Session(Playground(swing: hung_with(chance.below(9) - 4, chance.below(7) - 3)))
   if chance.below(3) == 0 {
     session.playground.hold(:winding(chance.float() * 60.0 - 30.0))
     session.wait(2.0)

@@ -7,7 +7,8 @@ import ../rules/dares { Dare }
 import ./frame
 import ./hand { Hand }
 import ./helpers { changes, flight_of, wraps }
-import ./playground { Playground, within }
+import ./playground { Playground }
+import ./rough_play { wild_goal, within }
 import ./stunts { Stunt }
 import ./swing { Swing, step_seconds }
 
@@ -53,7 +54,7 @@ fn expect_as_filmed(playground: Playground, film: [Swing], is_helped: Bool, is_t
 
 // Holds the seat in some way, and returns whether that's by the Twist grip.
 fn take_hold(edit playground: Playground, edit chance: random.Rng) -> Bool {
-  anywhere = within(edit chance, vec3(1.0, 1.75, 2.0)) + frame.upward * 1.75
+  anywhere = wild_goal(edit chance)
   hand: Hand = match chance.below(6) {
     0 => :winding(chance.float() * 160.0 - 80.0)
     1 => :dragging(anywhere, :left)

@@ -1,37 +1,35 @@
 import random
-import vectors { vec3 }
-import ./frame
-import ./helpers { expect_full_length, play, wraps }
+import ./helpers { after_presses, expect_full_length, fastest_spin, play, wait, wraps }
 import ./referee { expect_lawful_step }
+import ./rough_play { wild_goal, wild_velocity }
 
+// These two reach inside a Playground, so they can't be in helpers.tests.
 pub fn step_lawfully(edit playground: Playground) {
   before = copy playground.swing
   _ = playground.step()
   expect_lawful_step(before, playground.swing)
 }
 
-fn advance_lawfully(edit playground: Playground, seconds: F64) {
+pub fn steps_due(edit playground: Playground, seconds: F64) -> Size {
   (count, unspent) = whole_steps(playground.unspent_seconds + seconds)
   playground.unspent_seconds = unspent
-  for _ in 0..count { step_lawfully(edit playground) }
+  count
 }
 
-fn after(stunts: [Stunt], pause: F64 = 4.0) -> Swing {
-  var playground = Playground()
-  for stunt in stunts { play(edit playground, stunt, pause) }
-  playground.swing
-}
+expect after_presses([:toss], pace: :paused(4.0)).counts == [(0, 0)]
+expect after_presses([:hurl_back], pace: :paused(4.0)).counts == [(-1, -1)]
+expect after_presses([:hurl_crooked], pace: :paused(4.0)).counts == [(1, 0)]
+expect after_presses([:hurl, :hurl, :hurl_back], pace: :paused(4.0)).counts[2] == (1, 1)
 
-expect wraps(after([:toss])) == (0, 0)
-expect wraps(after([:hurl_back])) == (-1, -1)
-expect wraps(after([:hurl_crooked])) == (1, 0)
-expect wraps(after([:hurl, :hurl, :hurl_back])) == (1, 1)
-expect after([:wind_up], pause: 0.0).chains.twist.turns == 6
-expect after([:wind_up, :wind_up], pause: 0.0).chains.twist.turns == 10
+test "Wind up puts in six turns, and a second press makes ten" {
+  (presses, turns) = each((1, 6), (2, 10))
+  wound = after_presses(List.filled(presses, Stunt.wind_up), pace: :paused(0.0)).playground
+  expect wound.swing.chains.twist.turns == turns
+}
 
 // The braid goes up from the middle of the bolts, and holds the right chain in from the free end.
 test "a crooked hurl takes both chains over when they're twisted together" {
-  expect wraps(after([:wind_up, :hurl_crooked], pause: 2.0)) == (1, 1)
+  expect after_presses([:wind_up, :hurl_crooked], pace: :paused(2.0)).counts[1] == (1, 1)
 }
 
 test "each hurl makes one wrap, and the seat hangs shorter each time" {
@@ -45,7 +43,7 @@ test "each hurl makes one wrap, and the seat hangs shorter each time" {
 }
 
 test "a push adds to the swing whichever way it's going" {
-  swing = after([:push], pause: each(0.2, 1.4))
+  swing = after_presses([:push], pace: :paused(each(0.2, 1.4))).playground.swing
   var playground = Playground(swing: swing)
   play(edit playground, :push, 0.0)
   expect playground.swing.seat.velocity.length() > swing.seat.velocity.length() + 1.5
@@ -102,7 +100,7 @@ test "unwinding doesn't stop early, when the seat is still for a moment while ti
 
 // No real swing is known to defeat it, so this one is put back after every step.
 test "an Unwind that gives up after a minute leaves the swing helped" {
-  wedged = after([:hurl])
+  wedged = after_presses([:hurl], pace: :paused(4.0)).playground.swing
   var playground = Playground(swing: wedged), seconds = 0.0
   playground.perform(:unwind)
   while playground.performance is not none {
@@ -114,21 +112,11 @@ test "an Unwind that gives up after a minute leaves the swing helped" {
   expect seconds.is_near(60.0, 0.01) and playground.is_helped
 }
 
-fn fastest_twisting(edit playground: Playground, seconds: Int) -> F64 {
-  var fastest = 0.0
-  for _ in 0..seconds * 50 {
-    playground.advance(0.02)
-    fastest = max(fastest, playground.swing.twist_speed().abs())
-  }
-
-  fastest
-}
-
 test "after straight hurls, the seat's wobble dies away" {
   var playground = Playground()
   for _ in 0..3 { play(edit playground, :hurl, 3.0) }
   playground.advance(4.0)
-  expect fastest_twisting(edit playground, 10) < 5.0
+  expect fastest_spin(edit playground, 10) <= 47.0
 }
 
 // Up to nine stunts and wild throws, one after another.
@@ -138,19 +126,15 @@ pub fn after_rough_play(seed: u64) -> Playground {
     if chance.below(3) == 0 {
       playground.perform(Stunt.all[chance.below(7)])
     } else {
-      playground.hold(:carrying(within(edit chance, vec3(1.0, 1.75, 2.0)) + frame.upward * 1.75))
-      advance_lawfully(edit playground, 0.5)
-      playground.let_go(within(edit chance, vec3(6.0, 12.0, 16.0)))
+      playground.hold(:carrying(wild_goal(edit chance)))
+      wait(edit playground, 0.5, keeps_remainder: true)
+      playground.let_go(wild_velocity(edit chance))
     }
 
-    advance_lawfully(edit playground, chance.float() * 4.0)
+    wait(edit playground, chance.float() * 4.0, keeps_remainder: true)
   }
 
   playground
-}
-
-pub fn within(edit chance: random.Rng, most: Vector) -> Vector {
-  (vec3(chance.float(), chance.float(), chance.float()) * 2.0 - vec3(1.0, 1.0, 1.0)).times(most)
 }
 
 test "however rough the play, every step keeps the rules" (seed: u64) {
@@ -182,6 +166,6 @@ test "rough play that wedges the seat without the chains' bunching or a shake ca
 
 test "a seat that snags against the bar shakes itself loose, without a hand" {
   var playground = after_rough_play(each(1502, 1911, 3108, 3701, 5211, 1570, 3883, 4487))
-  advance_lawfully(edit playground, 3.0)
+  wait(edit playground, 3.0, keeps_remainder: true)
   expect playground.swing.least_slack() > -0.003
 }

@@ -1,17 +1,17 @@
 import random
-import ./helpers { changes, earned, expect_full_length, hanging, hold, play, throw_level, wraps }
-import ./playground { Playground, step_lawfully, within }
+import ./helpers {
+  can_be_kept, changes, earned, expect_full_length, hanging, hold, kept_swing, play, throw_level,
+  wait, wraps,
+}
+import ./playground { Playground }
+import ./rough_play { wild_velocity }
 import ./swing { step_seconds }
 import ./hand
 
-fn hung(left: Int, right: Int) -> Swing {
-  hang(Counts { left, right }) else panic("it wasn't hung")
-}
-
-expect hung(0, 0) == Swing {}
-expect hanging(hung(2, 2)) == [117, 117]
-expect hanging(hung(1, 0)) == [153, 180]
-expect hanging(hung(0, -1)) == [180, 153]
+expect kept_swing(0, 0) == Swing {}
+expect hanging(kept_swing(2, 2)) == [117, 117]
+expect hanging(kept_swing(1, 0)) == [153, 180]
+expect hanging(kept_swing(0, -1)) == [180, 153]
 
 test "a chain can't be hung with more than five wraps" {
   (wild, other) = (each(6, -6, 40, Int.max_value(), Int.min_value()), each(0, 5))
@@ -24,11 +24,11 @@ expect hang(Counts { left: 5, right: -5 }) is none and hang(Counts { left: -5, r
 test "every other pair of counts hangs still and untwisted, and Unwind gives back all of its length" {
   set_time_limit(120s)
   (left, right) = (each(-5..=5), each(-5..=5))
-  if (left - right).abs() == 10 { return }
-  start = hung(left, right)
+  if not can_be_kept(left, right) { return }
+  start = kept_swing(left, right)
   expect wraps(start) == (left, right) and start.chains.twist.angle().abs() < 10_000
   var playground = Playground(swing: start)
-  for _ in 0..480 { step_lawfully(edit playground) }
+  wait(edit playground, 1.0)
   expect wraps(playground.swing) == (left, right)
   expect (playground.swing.seat.position - start.seat.position).length() < 0.001
   expect_full_length(edit playground)
@@ -40,11 +40,11 @@ test "it hangs where a swing that was thrown to those counts comes to rest" {
   for _ in 0..each(1, 3, 5) { play(edit playground, :hurl, 5.3) }
   playground.advance(120.0)
   (left, right) = wraps(playground.swing)
-  expect (hung(left, right).seat.position - playground.swing.seat.position).length() < 0.01
+  expect (kept_swing(left, right).seat.position - playground.swing.seat.position).length() < 0.01
 }
 
 test "two wraps that were hung can be put back in one throw" {
-  var playground = Playground(swing: hung(2, 2))
+  var playground = Playground(swing: kept_swing(2, 2))
   throw_level(edit playground, -14.0)
   playground.advance(6.0)
   expect changes(playground) == (-2, -2) and earned(playground).has(:put_back)
@@ -58,7 +58,7 @@ test "however hard a last wrap is hauled on and flicked, there's never a sixth" 
   direction = chance.below(2) * 2 - 1
   other = chance.below(7) - 1
   (left, right) = if chance.below(2) == 0 { (5, other) } else { (other, 5) }
-  var swing = hung(left * direction, right * direction)
+  var swing = kept_swing(left * direction, right * direction)
   for _ in 0..3 {
     (x, radius) = (chance.float() * 1.5 - 0.8, 0.1 + chance.float())
     for _ in 0..240 {
@@ -70,7 +70,7 @@ test "however hard a last wrap is hauled on and flicked, there's never a sixth" 
       )
     }
 
-    hand.throw(edit swing, within(edit chance, vec3(6.0, 12.0, 16.0)))
+    hand.throw(edit swing, wild_velocity(edit chance))
     for _ in 0..240 {
       _ = swing.step()
       expect Side.all.all(side => swing.chains.winding(side).angle().abs() < 5 * 360_000 + 45_000)

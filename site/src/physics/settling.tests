@@ -1,30 +1,17 @@
 // What a swing does when it's left alone for minutes.
-import math { tau }
 import random
 import vectors { vec3 }
 import ../rules/chains { Side }
-import ../rules/report { Counts }
-import ./helpers { play, wraps }
-import ./playground { Playground, within }
-import ./resting
+import ./helpers { after_presses, can_be_kept, fastest_spin, kept_swing, play, wraps }
+import ./playground { Playground }
+import ./rough_play { wild_velocity }
 import ./stunts { Stunt }
-
-// A new swing after these presses, which are six seconds apart.
-fn after_presses(presses: [Stunt]) -> Playground {
-  var playground = Playground()
-  for stunt in presses {
-    playground.perform(stunt)
-    playground.advance(6.0)
-  }
-
-  playground
-}
 
 test "a twist runs out of a swing that's two wraps lopsided" {
   set_time_limit(120s)
   (hurls_back, counts, hanging) = each((0, (2, 0), [117, 180]), (2, (0, -2), [180, 117]))
   presses = List.filled(2, Stunt.hurl_crooked) + List.filled(hurls_back, Stunt.hurl_back)
-  var playground = after_presses(presses + [:wind_up])
+  var playground = after_presses(presses + [:wind_up]).playground
   playground.advance(114.0)
   expect wraps(playground.swing) == counts
   for side in Side.all {
@@ -46,8 +33,9 @@ fn expect_to_settle(edit playground: Playground) {
 
 test "on any counts, a swing that's wound up settles" {
   set_time_limit(120s)
-  swing = resting.hang(Counts { left: each(-5..=5), right: each(-5..=5) }) else return
-  var playground = Playground(swing: swing)
+  (left, right) = (each(-5..=5), each(-5..=5))
+  if not can_be_kept(left, right) { return }
+  var playground = Playground(swing: kept_swing(left, right))
   play(edit playground, :wind_up, 0.0)
   expect_to_settle(edit playground)
 }
@@ -56,12 +44,12 @@ test "on any counts, a swing that's wound up settles" {
 // no run-up, so it's the likeliest to stick.
 fn expect_to_settle_after_twist(seed: u64) {
   var chance = random.new(seed)
-  counts = Counts { left: chance.below(11) - 5, right: chance.below(11) - 5 }
-  swing = resting.hang(counts) else return
-  var playground = Playground(swing: swing)
+  (left, right) = (chance.below(11) - 5, chance.below(11) - 5)
+  if not can_be_kept(left, right) { return }
+  var playground = Playground(swing: kept_swing(left, right))
   playground.hold(:winding(chance.float() * 100.0 - 50.0))
   playground.advance(4.0)
-  velocity = within(edit chance, vec3(6.0, 12.0, 16.0))
+  velocity = wild_velocity(edit chance)
   playground.let_go(if chance.below(2) == 0 { none } else { velocity })
   expect_to_settle(edit playground)
 }
@@ -88,41 +76,30 @@ test "a level swing that's wound up reaches 140 rpm, and winds three and a half 
   expect (F64(furthest) / 360_000.0).is_near(-3.5, 0.15)
 }
 
-// The most that Spin shows in this time, in turns a minute.
-fn fastest_spin(edit playground: Playground, seconds: Int) -> F64 {
-  var fastest = 0.0
-  for _ in 0..seconds * 20 {
-    playground.advance(0.05)
-    fastest = max(fastest, (playground.swing.twist_speed().abs() * 60.0 / tau).round())
-  }
-
-  fastest
-}
-
 test "after one crooked hurl, the seat settles and stays still for ten minutes" {
   set_time_limit(120s)
-  var playground = after_presses([:hurl_crooked])
+  var playground = after_presses([:hurl_crooked]).playground
   playground.advance(174.0)
   expect fastest_spin(edit playground, 420) <= 1.0 and wraps(playground.swing) == (1, 0)
 }
 
 test "a swing that comes back at +4 and +3 never starts turning" {
   set_time_limit(120s)
-  swing = resting.hang(Counts { left: 4, right: 3 }) else panic("it wasn't hung")
-  var playground = Playground(swing: swing)
+  var playground = Playground(swing: kept_swing(4, 3))
   expect fastest_spin(edit playground, 600) <= 1.0 and wraps(playground.swing) == (4, 3)
 }
 
 test "on any counts, a swing that comes back and is never touched stays settled" {
   set_time_limit(120s)
-  swing = resting.hang(Counts { left: each(-5..=5), right: each(0..=5) }) else return
-  var playground = Playground(swing: swing)
+  (left, right) = (each(-5..=5), each(0..=5))
+  if not can_be_kept(left, right) { return }
+  var playground = Playground(swing: kept_swing(left, right))
   expect_to_settle(edit playground)
 }
 
 test "a swing that has settled can be pushed, hurled, or caught and dropped" {
   set_time_limit(120s)
-  var settled = after_presses([:hurl_crooked])
+  var settled = after_presses([:hurl_crooked]).playground
   settled.advance(180.0)
   var pushed = copy settled, hurled = copy settled, dropped = copy settled
   play(edit pushed, :push, 0.5)

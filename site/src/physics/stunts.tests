@@ -2,39 +2,28 @@ import random
 import extra/space { Quat }
 import ../rules/chains { Side }
 import ./helpers {
-  expect_full_length, hold, hung_with, is_below_bar, play, run, shows_twist, wrap_once, wrapped,
-  wraps,
+  after_presses, carry_round, expect_full_length, hold, hung_with, is_below_bar, play, run,
+  shows_twist, wrapped, wraps,
 }
-import ./playground { Playground, after_rough_play, step_lawfully, within }
+import ./playground { Playground, after_rough_play, step_lawfully }
+import ./rough_play { wild_goal, wild_velocity, within }
 import ./seat { Seat }
 import ./referee { expect_lawful_step }
-
-// The counts after each press, from a new swing and with six seconds after each.
-fn counts_after(presses: [Stunt]) -> List<(Int, Int)> {
-  var playground = Playground(), counts = List<(Int, Int)>()
-  for stunt in presses {
-    playground.perform(stunt)
-    playground.advance(6.0)
-    counts.push(wraps(playground.swing))
-  }
-
-  counts
-}
 
 fn times(count: Int, stunt: Stunt) -> List<Stunt> { List.filled(count, stunt) }
 
 test "Hurl back takes three wraps off one by one, and then wraps the other way" {
-  counts = counts_after(times(3, :hurl) + times(4, :hurl_back))
+  counts = after_presses(times(3, :hurl) + times(4, :hurl_back)).counts
   expect counts[2..] == [(3, 3), (2, 2), (1, 1), (0, 0), (-1, -1)]
 }
 
 test "Hurl takes off one of three backward wraps" {
-  expect counts_after(times(3, :hurl_back) + [:hurl])[2..] == [(-3, -3), (-2, -2)]
+  expect after_presses(times(3, :hurl_back) + [:hurl]).counts[2..] == [(-3, -3), (-2, -2)]
 }
 
 test "a lopsided swing goes over whole, either way" {
-  expect counts_after([:hurl_crooked, :hurl_back, :hurl]) == [(1, 0), (0, -1), (1, 0)]
-  expect counts_after([:hurl_crooked, :hurl_crooked, :hurl, :hurl_back])
+  expect after_presses([:hurl_crooked, :hurl_back, :hurl]).counts == [(1, 0), (0, -1), (1, 0)]
+  expect after_presses([:hurl_crooked, :hurl_crooked, :hurl, :hurl_back]).counts
     == [(1, 0), (2, 0), (3, 1), (2, 0)]
 }
 
@@ -48,8 +37,8 @@ test "a weak throw doesn't get a short swing over, whether it's swinging or at r
 }
 
 test "Hurl crooked gets the left chain over on a wrapped swing" {
-  expect counts_after(times(3, :hurl_crooked))[2] is (3, 0) | (3, 1)
-  expect counts_after(times(4, :hurl_back) + [:hurl_crooked])[4] is (-3, -4) | (-3, -3)
+  expect after_presses(times(3, :hurl_crooked)).counts[2] is (3, 0) | (3, 1)
+  expect after_presses(times(4, :hurl_back) + [:hurl_crooked]).counts[4] is (-3, -4) | (-3, -3)
 }
 
 test "the chains run out at five wraps, and Hurl back gives all of their length back" {
@@ -203,12 +192,7 @@ fn expect_thrown(swing: Swing, stunt: Stunt) {
 test "a twist that's wedged under four wraps is thrown as it is, and a hurl back frees it" {
   set_time_limit(120s)
   (there, back, direction) = each((Stunt.hurl, Stunt.hurl_back, 1), (:hurl_back, :hurl, -1))
-  var playground = Playground()
-  for stunt in times(4, there) + [:wind_up] {
-    playground.perform(stunt)
-    playground.advance(6.0)
-  }
-
+  var playground = after_presses(times(4, there) + [:wind_up]).playground
   playground.advance(54.0)
   expect wraps(playground.swing) == (4 * direction, 4 * direction)
   expect playground.swing.chains.twist.turns == 1
@@ -266,8 +250,8 @@ test "however hard it's flicked into its last wrap, it can be hurled the other w
 // The swing two seconds after it's hauled anywhere and thrown at any speed.
 fn after_wild_throw(start: Swing, seed: u64) -> Swing {
   var chance = random.new(seed), swing = copy start
-  hold(edit swing, :carrying(within(edit chance, vec3(1.0, 1.75, 2.0)) + frame.upward * 1.75), 0.5)
-  hand.throw(edit swing, within(edit chance, vec3(6.0, 12.0, 16.0)))
+  hold(edit swing, :carrying(wild_goal(edit chance)), 0.5)
+  hand.throw(edit swing, wild_velocity(edit chance))
   run(edit swing, 2.0)
   swing
 }
@@ -286,7 +270,10 @@ test "chains that a wild throw has left five wraps apart can be unwound" {
 fn five_apart() -> Swing {
   var swing = after_wild_throw(wrapped((4, 0)), 186)
   run(edit swing, 3.0)
-  for _ in 0..2 { wrap_once(edit swing, -1.0, 0.0) }
+  for _ in 0..2 {
+    carry_round(edit swing, -1.0, 0.0, radius: 0.55, follows_coils: true)
+  }
+
   expect wraps(swing) == (3, -2)
   swing
 }
