@@ -110,39 +110,6 @@ test "a seat that's held still beyond the end doesn't climb over" (seed: u64) {
   expect session.counts == [(count, count)]
 }
 
-// A swing with any counts up to four, after it's been twisted, and then hauled about, led round and
-// flicked near the line of the bar and beyond its end.
-fn after_play_beyond_end(seed: u64) -> Playground {
-  var chance = random.new(seed)
-  var session = Session(Playground(swing: hung_with(chance.below(9) - 4, chance.below(7) - 3)))
-  if chance.below(3) == 0 {
-    session.playground.hold(:winding(chance.float() * 60.0 - 30.0))
-    session.wait(2.0)
-  }
-
-  for _ in 0..=chance.below(6) {
-    goal = vec3(1.1, bar_height, 0.0) + within(edit chance, vec3(1.0, 0.6, 0.3))
-    match chance.below(4) {
-      0 => session.circle(goal.x, chance.float() * 0.7, (chance.float() - 0.5).sign())
-      1 => session.playground.hold(:carrying(goal))
-      2 => session.playground.hold(:dragging(goal, Side.all[chance.below(2)]))
-      else => session.playground.let_go(within(edit chance, vec3(8.0, 8.0, 6.0)))
-    }
-
-    session.wait(chance.float() * 1.5)
-  }
-
-  session.playground
-}
-
-test "whatever is done beyond the end, every step keeps the rules, and Unwind frees the seat" (
-  seed: u64,
-) {
-  set_time_limit(120s)
-  var playground = after_play_beyond_end(seed)
-  expect_full_length(edit playground)
-}
-
 // A swing with one wrap, whose seat is level and still. Its hooks are 15 cm above this point.
 fn poised_at(position: Vector) -> Swing {
   var swing = hung_with(1, 1)

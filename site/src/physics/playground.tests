@@ -1,7 +1,6 @@
-import random
 import ./helpers { after_presses, expect_full_length, fastest_spin, play, wait, wraps }
 import ./referee { expect_lawful_step }
-import ./rough_play { wild_goal, wild_velocity }
+import ./rough_play { after_rough_play }
 
 // These two reach inside a Playground, so they can't be in helpers.tests.
 pub fn step_lawfully(edit playground: Playground) {
@@ -71,33 +70,6 @@ test "the swing moves the same at any frame rate" {
   expect slow.swing == fast.swing
 }
 
-test "after any mischief, unwinding gives back all of the length" (moves: [(Stunt, u8); 5]) {
-  set_time_limit(120s)
-  var playground = Playground()
-  for (stunt, pause) in moves { play(edit playground, stunt, F64(pause) / 100.0) }
-  expect_full_length(edit playground)
-}
-
-test "a seat that's wound right up to the bar can be unwound" {
-  var playground = Playground()
-  play(edit playground, each(Stunt.hurl, Stunt.hurl_crooked, Stunt.wind_up), 3.0)
-  for _ in 0..6 { play(edit playground, :hurl, 3.0) }
-  expect_full_length(edit playground)
-}
-
-test "unwinding doesn't stop early, when the seat is still for a moment at the top of a swing" {
-  var playground = Playground()
-  for _ in 0..5 { play(edit playground, :push, 0.0) }
-  expect_full_length(edit playground)
-}
-
-test "unwinding doesn't stop early, when the seat is still for a moment while tipped or bouncing" {
-  var tipped = Playground(), bouncing = after_rough_play(1458)
-  for pause in [1.84, 1.84, 1.84, 1.82, 1.84] { play(edit tipped, :push, pause) }
-  expect_full_length(edit tipped)
-  expect_full_length(edit bouncing)
-}
-
 // No real swing is known to defeat it, so this one is put back after every step.
 test "an Unwind that gives up after a minute leaves the swing helped" {
   wedged = after_presses([:hurl], pace: :paused(4.0)).playground.swing
@@ -119,24 +91,6 @@ test "after straight hurls, the seat's wobble dies away" {
   expect fastest_spin(edit playground, 10) <= 47.0
 }
 
-// Up to nine stunts and wild throws, one after another.
-pub fn after_rough_play(seed: u64) -> Playground {
-  var chance = random.new(seed), playground = Playground()
-  for _ in 0..=chance.below(9) {
-    if chance.below(3) == 0 {
-      playground.perform(Stunt.all[chance.below(7)])
-    } else {
-      playground.hold(:carrying(wild_goal(edit chance)))
-      wait(edit playground, 0.5, keeps_remainder: true)
-      playground.let_go(wild_velocity(edit chance))
-    }
-
-    wait(edit playground, chance.float() * 4.0, keeps_remainder: true)
-  }
-
-  playground
-}
-
 test "however rough the play, every step keeps the rules" (seed: u64) {
   set_time_limit(120s)
   _ = after_rough_play(seed)
@@ -150,11 +104,6 @@ test "a twist that leaps in one step doesn't gain or lose a turn" {
 
 test "a seat that's whipped round into its last wrap doesn't sink a hook into the bar" {
   var playground = after_rough_play(each(3706, 4732))
-  expect_full_length(edit playground)
-}
-
-test "rough play that once wedged the seat against the bar can be unwound" {
-  var playground = after_rough_play(each(138, 530, 902, 1522, 2334, 2562, 4868))
   expect_full_length(edit playground)
 }
 

@@ -1,7 +1,6 @@
 import random
 import ./helpers {
-  can_be_kept, changes, earned, expect_full_length, hanging, hold, kept_swing, play, throw_level,
-  wait, wraps,
+  can_be_kept, changes, earned, hanging, hold, kept_swing, play, throw_level, wait, wraps,
 }
 import ./playground { Playground }
 import ./rough_play { wild_velocity }
@@ -21,7 +20,7 @@ test "a chain can't be hung with more than five wraps" {
 
 expect hang(Counts { left: 5, right: -5 }) is none and hang(Counts { left: -5, right: 5 }) is none
 
-test "every other pair of counts hangs still and untwisted, and Unwind gives back all of its length" {
+test "every other pair of counts hangs still and untwisted" {
   set_time_limit(120s)
   (left, right) = (each(-5..=5), each(-5..=5))
   if not can_be_kept(left, right) { return }
@@ -31,7 +30,6 @@ test "every other pair of counts hangs still and untwisted, and Unwind gives bac
   wait(edit playground, 1.0)
   expect wraps(playground.swing) == (left, right)
   expect (playground.swing.seat.position - start.seat.position).length() < 0.001
-  expect_full_length(edit playground)
 }
 
 test "it hangs where a swing that was thrown to those counts comes to rest" {

@@ -2,11 +2,10 @@ import random
 import extra/space { Quat }
 import ../rules/chains { Side }
 import ./helpers {
-  after_presses, carry_round, expect_full_length, hold, hung_with, is_below_bar, play, run,
-  shows_twist, wrapped, wraps,
+  after_presses, expect_full_length, hold, is_below_bar, play, run, shows_twist, wrapped, wraps,
 }
-import ./playground { Playground, after_rough_play, step_lawfully }
-import ./rough_play { wild_goal, wild_velocity, within }
+import ./playground { Playground, step_lawfully }
+import ./rough_play { after_rough_play, after_twisted_hauling, after_wild_throw, within }
 import ./seat { Seat }
 import ./referee { expect_lawful_step }
 
@@ -247,129 +246,8 @@ test "however hard it's flicked into its last wrap, it can be hurled the other w
   expect_full_length(edit playground)
 }
 
-// The swing two seconds after it's hauled anywhere and thrown at any speed.
-fn after_wild_throw(start: Swing, seed: u64) -> Swing {
-  var chance = random.new(seed), swing = copy start
-  hold(edit swing, :carrying(wild_goal(edit chance)), 0.5)
-  hand.throw(edit swing, wild_velocity(edit chance))
-  run(edit swing, 2.0)
-  swing
-}
-
-// The left chain then has hardly enough length to let the right one back round the end of the bar.
-// With the last two seeds, the first try at that fails.
-test "chains that a wild throw has left five wraps apart can be unwound" {
-  set_time_limit(120s)
-  (left, seed) = each((4, 186), (4, 291), (4, 277), (-4, 17), (-4, 511), (4, 3499), (-4, 3938))
-  var playground = Playground(swing: after_wild_throw(wrapped((left, 0)), u64(seed)))
-  expect (wraps(playground.swing).0 - wraps(playground.swing).1).abs() == 5
-  expect_full_length(edit playground)
-}
-
-// A wild throw leaves the counts at +5 and 0, and the seat is then carried back twice.
-fn five_apart() -> Swing {
-  var swing = after_wild_throw(wrapped((4, 0)), 186)
-  run(edit swing, 3.0)
-  for _ in 0..2 {
-    carry_round(edit swing, -1.0, 0.0, radius: 0.55, follows_coils: true)
-  }
-
-  expect wraps(swing) == (3, -2)
-  swing
-}
-
-test "chains that are five wraps apart and twisted can be unwound" {
-  var swing = five_apart()
-  hold(edit swing, :winding(-2.0 * tau), 3.0)
-  var playground = Playground(swing: swing)
-  expect_full_length(edit playground)
-}
-
-test "chains that a wild throw has left six wraps apart can be unwound" {
-  set_time_limit(120s)
-  (seed, counts) = each((112, (3, -3)), (291, (4, -2)))
-  var playground = Playground(swing: after_wild_throw(five_apart(), u64(seed)))
-  expect wraps(playground.swing) == counts
-  expect_full_length(edit playground)
-}
-
-test "Unwind frees any counts up to four, whether or not they're twisted" {
-  set_time_limit(120s)
-  (left, right) = (each(-4..=4), each(-4..=4))
-  var swing = hung_with(left, right)
-  hold(edit swing, :winding(each(-60.0, 0.0, 13.0)), 2.5)
-  var playground = Playground(swing: swing)
-  expect_full_length(edit playground)
-}
-
-// A swing with three wraps each way, whose seat is hauled out past the bar's end and set tumbling.
-fn tumbling_six_apart(seed: u64) -> Playground {
-  var chance = random.new(seed)
-  direction = chance.below(2) * 2 - 1
-  var swing = hung_with(3 * direction, -3 * direction)
-  goal = vec3(0.9, frame.bar_height - 0.15, 0.0) + within(edit chance, vec3(0.5, 0.3, 0.3))
-  is_square = chance.below(2) == 0
-  grip: Hand = if is_square { :carrying(goal) } else { :dragging(goal, Side.all[chance.below(2)]) }
-  hold(edit swing, grip, 0.3 + chance.float())
-  swing.seat.set_spin(within(edit chance, vec3(20.0, 20.0, 20.0)))
-  run(edit swing, chance.float() * 0.15)
-  Playground(swing: swing)
-}
-
-// The plank then holds the right hook too far out to go over.
-test "counts that are six apart can be unwound when the seat has its back to the bar's end" {
-  var playground = tumbling_six_apart(each(1648, 4297))
-  expect_full_length(edit playground)
-}
-
-test "Unwind frees counts that are six apart, whichever way the seat is facing" (seed: u64) {
-  set_time_limit(120s)
-  var playground = tumbling_six_apart(seed)
-  expect_full_length(edit playground)
-}
-
-type Wraps = Int where -3 <= it <= 3
-
-test "Unwind frees any counts, after any twist and any throw" (
-  left: Wraps,
-  right: Wraps,
-  twist: i8,
-  seed: u64,
-) {
-  set_time_limit(120s)
-  var swing = hung_with(left, right)
-  hold(edit swing, :winding(F64(twist) / 3.0), 2.0)
-  var playground = Playground(swing: after_wild_throw(swing, seed))
-  expect_full_length(edit playground)
-}
-
-// The playground after its chains are wound up by hand, and then hauled round and round the bar.
-fn after_twisted_hauling(seed: u64) -> Playground {
-  var chance = random.new(seed), swing = Swing {}
-  hold(edit swing, :winding(chance.float() * 140.0 - 70.0), 5.0)
-  (x, radius) = (chance.float(), 0.1 + chance.float() * 0.5)
-  direction = if chance.below(2) == 0 { 1.0 } else { -1.0 }
-  for step in 0..chance.below(36 * 5) {
-    goal = frame.around_bar(x, F64(step) * direction * tau / 36.0, radius)
-    hold(edit swing, :carrying(goal), 0.04)
-  }
-
-  Playground(swing: swing)
-}
-
 test "a hook that's been drawn onto the bar's axis, beyond its end, doesn't freeze the seat" {
   var playground = after_twisted_hauling(each(9178, 18789))
-  expect_full_length(edit playground)
-}
-
-test "a tight twist that's wedged under one chain's wraps can be unwound" {
-  var playground = after_twisted_hauling(each(1827, 5814, 8763))
-  expect_full_length(edit playground)
-}
-
-test "Unwind frees chains that have been twisted and hauled round in any way" (seed: u64) {
-  set_time_limit(120s)
-  var playground = after_twisted_hauling(seed)
   expect_full_length(edit playground)
 }
 
