@@ -143,6 +143,31 @@ test "So close is earned only once the seat has come down, and not if it's caugh
   expect earned(playground) == (if is_caught { [] } else { [Dare.so_close] })
 }
 
+// Holds the seat still behind the bar with its middle this high, and throws it forward along its
+// arc. It hangs 1.95 m from bolts that are 2.493 m up, and is pulled a little further to be taut.
+fn after_throw_from(height: F64, speed: F64) -> Playground {
+  angle = ((2.493 - height) / 1.95).acos()
+  var playground = Playground()
+  playground.hold(:carrying(vec3(0.0, 2.493 - 1.96 * angle.cos(), 1.96 * angle.sin())))
+  playground.advance(3.0)
+  expect playground.swing.seat.position.y.is_near(height, 0.005)
+  expect playground.swing.least_slack() < 0.001
+  playground.let_go(vec3(0.0, -angle.sin(), -angle.cos()) * speed)
+  playground.advance(6.0)
+  playground
+}
+
+test "a throw from 96 cm up is a low start" {
+  expect earned(after_throw_from(0.96, 9.0)) == [:so_close]
+  expect earned(after_throw_from(0.96, 9.5)) == [:over, :just_enough]
+}
+
+test "a throw from 106 cm up isn't a low start" {
+  near = after_throw_from(1.06, 9.0)
+  expect report_of(near).highest > 100 and changes(near) == (0, 0) and earned(near) == []
+  expect earned(after_throw_from(1.06, 9.5)) == [:over]
+}
+
 test "twice round and back again is four dares" {
   var playground = after_throw(13.5)
   expect changes(playground) == (2, 2) and earned(playground) == [:over, :twice_round]

@@ -11,6 +11,7 @@ expect kept_swing(0, 0) == Swing {}
 expect hanging(kept_swing(2, 2)) == [117, 117]
 expect hanging(kept_swing(1, 0)) == [153, 180]
 expect hanging(kept_swing(0, -1)) == [180, 153]
+expect hanging(kept_swing(5, -4)) == [12, 45]
 
 test "a chain can't be hung with more than five wraps" {
   (wild, other) = (each(6, -6, 40, Int.max_value(), Int.min_value()), each(0, 5))

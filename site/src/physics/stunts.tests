@@ -2,7 +2,8 @@ import random
 import extra/space { Quat }
 import ../rules/chains { Side }
 import ./helpers {
-  after_presses, expect_full_length, hold, is_below_bar, play, run, shows_twist, wrapped, wraps,
+  after_presses, expect_full_length, hanging, hold, is_below_bar, play, run, shows_twist, wait,
+  wrapped, wraps,
 }
 import ./playground { Playground, step_lawfully }
 import ./rough_play { after_rough_play, after_twisted_hauling, after_wild_throw, within }
@@ -166,6 +167,17 @@ test "however the seat is turning and swinging, each throw button does what it s
   if is_promised(swing) {
     for stunt in throws { expect_kept_promise(swing, stunt) }
   }
+}
+
+// Clockwise is positive.
+test "Wind up adds six turns to a twist, whichever way that goes" {
+  direction = each(-1.0, 1.0)
+  var playground = Playground()
+  playground.hold(:winding(2.0 * tau * direction))
+  wait(edit playground, 3.0)
+  play(edit playground, :wind_up, 0.0)
+  expect (F64(playground.swing.chains.twist.angle()) / 360_000.0).is_near(8.0 * direction, 0.05)
+  expect hanging(playground.swing).all(length => length is 127..=129)
 }
 
 test "a throw doesn't undo a wind-up, or wait for it" {

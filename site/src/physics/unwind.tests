@@ -4,8 +4,8 @@
 import math { tau }
 import ./contacts
 import ./helpers {
-  Session, can_be_kept, carry_round, expect_full_length, hold, hung_with, kept_swing, play, run,
-  wait, wrapped, wraps,
+  Session, can_be_kept, carry_round, expect_full_length, hanging, hold, hung_with, kept_swing, play,
+  run, wait, wrapped, wraps,
 }
 import ./playground { Playground }
 import ./rough_play {
@@ -158,6 +158,39 @@ test "a seat that has been forced onto the bar like a bead is slid off its end" 
   session.playground.perform(:unwind)
   session.wait(30.0)
   expect session.playground.swing.chains.is_unwound() and not session.playground.is_helped
+}
+
+// How long it takes. Its tugs free nearly any seat in the end, so only the time shows that one of
+// its other moves has been lost.
+
+fn expect_unwound_within(edit playground: Playground, seconds: F64) {
+  playground.perform(:unwind)
+  wait(edit playground, seconds)
+  expect playground.performance is none and not playground.is_helped
+  expect wraps(playground.swing) == (0, 0) and hanging(playground.swing) == [180, 180]
+}
+
+test "Unwind frees a kept swing in a few seconds" {
+  (left, right, seconds) = each((1, 1, 2.0), (5, 5, 5.0), (3, -3, 6.0), (5, -4, 14.0))
+  var playground = Playground(swing: kept_swing(left, right))
+  expect_unwound_within(edit playground, seconds)
+}
+
+// Without that move it takes 29 seconds.
+test "Unwind makes room for a twist that's wedged under four wraps" {
+  set_time_limit(120s)
+  var playground = Playground(swing: kept_swing(4, 4))
+  playground.perform(:wind_up)
+  playground.advance(60.0)
+  expect playground.swing.chains.twist.turns != 0
+  expect_unwound_within(edit playground, 11.0)
+}
+
+// Without that move each takes 25 seconds or more.
+test "Unwind straightens a seat whose right hook keeps catching the end of the bar" {
+  set_time_limit(120s)
+  var playground = after_far_play(each(120, 576, 600, 1249))
+  expect_unwound_within(edit playground, 14.0)
 }
 
 // When it lets go.
