@@ -64,6 +64,11 @@ fn wind(edit swing: Swing, angle: F64) {
   turn_toward(edit swing, rigging.spine * speed)
 }
 
+// Whether a hand that's winding to this angle has got there, and stopped.
+pub fn is_wound_to(swing: Swing, angle: F64) -> Bool {
+  radians(swing.chains.twist.angle()).is_near(angle, 0.1) and swing.twist_speed().abs() < 0.3
+}
+
 // The chains can be twisted only until the braid would fill them, which is ten turns at most.
 pub fn within_twist_limit(swing: Swing, angle: F64) -> F64 {
   wrapped = max(swing.chains.lengths(:left).wrapped, swing.chains.lengths(:right).wrapped)

@@ -6,6 +6,7 @@ import ./frame { Vector }
 import ./hand { Hand }
 import ./stunts { Performance, Stunt, is_throw }
 import ./swing { Impacts, Swing, is_counted, is_unmoved, keeps_its_loops, step_seconds }
+import ./unwind
 
 // After two and a half minutes, drag has left a free swing with a millimeter or two. But the limits
 // near the bar are rough enough to keep a jammed seat rattling, so any seat is then stopped.
@@ -184,7 +185,7 @@ fn Playground.step(edit self) -> Impacts {
     if @hand is none {
       if performance.stunt != :unwind {
         @flight = Flight(@swing, @is_helped)
-      } else if not performance.is_out_of_patience() {
+      } else if not unwind.is_out_of_patience(performance.seconds) {
         @is_helped = false
       }
 
