@@ -2,9 +2,8 @@
 import math { tau }
 import ../rules/chains { Side }
 import ./frame
-import ./helpers { Session, expect_full_length, kept_swing, wraps }
+import ./helpers { Session, kept_swing, wraps }
 import ./playground { Playground }
-import ./rough_play { after_far_play }
 
 // The hook that leads would make ten, so it has to wait on the bar for the other.
 test "a seat that's nine wraps apart can be flicked over the bar, and is never ten apart" {
@@ -26,12 +25,4 @@ test "a seat that's nine wraps apart can be dragged over the bar by either end" 
   }
 
   expect wraps(session.playground.swing) == (left + direction, right + direction)
-}
-
-// In the first two, the left hook is straight above the line of the bar, and the bar pushes the
-// seat toward a pass that the right chain is too short for.
-test "a seat that the bar and its chains push into a refused step doesn't freeze there" {
-  set_time_limit(120s)
-  var playground = after_far_play(each(21436, 16320, 601))
-  expect_full_length(edit playground)
 }

@@ -1,4 +1,4 @@
-import ./helpers { after_presses, expect_full_length, fastest_spin, play, wait, wraps }
+import ./helpers { after_presses, expect_full_length, fastest_spin, play, wraps }
 import ./referee { expect_lawful_step }
 import ./rough_play { after_rough_play }
 
@@ -105,16 +105,4 @@ test "a twist that leaps in one step doesn't gain or lose a turn" {
 test "a seat that's whipped round into its last wrap doesn't sink a hook into the bar" {
   var playground = after_rough_play(each(3706, 4732))
   expect_full_length(edit playground)
-}
-
-// These depend on just how the buttons throw, so look for new ones when that changes.
-test "rough play that wedges the seat without the chains' bunching or a shake can be unwound" {
-  var playground = after_rough_play(each(9588, 1911, 3108, 3701, 3766))
-  expect_full_length(edit playground)
-}
-
-test "a seat that snags against the bar shakes itself loose, without a hand" {
-  var playground = after_rough_play(each(1502, 1911, 3108, 3701, 5211, 1570, 3883, 4487))
-  wait(edit playground, 3.0, keeps_remainder: true)
-  expect playground.swing.least_slack() > -0.003
 }

@@ -9,8 +9,8 @@ import ../rules/winding { Place }
 const shortest_lever = 0.005
 const shortest_spine = 0.16
 
-// How far a wrapped chain keeps its hook from a pass that would be too low, in meters.
-const loop_clearance = 0.02
+// How far a wrapped chain keeps its hook from a pass that's barred, in meters.
+const barred_clearance = 0.02
 
 // At this distance from the spine, a turn of braid is about as long as the account says.
 pub const braid_radius = 0.021
@@ -156,10 +156,10 @@ pub fn Rigging.bunching(self, seat: Seat) -> Limit {
   limit
 }
 
-// A loop can't slip off the free end. So out there a wrapped chain keeps its hook on the side of
-// the axis that it rose on, until it's high enough to go over. A hook that must wait for the other
-// is kept there at any height. This limit never pushes upward.
-pub fn loop_limit(chains: Chains, seat: Seat, side: Side, seconds: F64) -> Limit? {
+// Keeps a wrapped chain's hook on the side of the axis that it rose on, while it may not go over.
+// Two passes are barred: one that's too low beyond the free end, where the loop would slip off, and
+// one at any height that would put the counts ten apart. This limit never pushes upward.
+pub fn barred_pass_limit(chains: Chains, seat: Seat, side: Side, seconds: F64) -> Limit? {
   if chains.winding(side).turns == 0 { return none }
   hook = seat.hook(side)
   next_hook = hook + (seat.velocity + seat.spin().cross(hook - seat.position)) * seconds
@@ -170,7 +170,12 @@ pub fn loop_limit(chains: Chains, seat: Seat, side: Side, seconds: F64) -> Limit
   (place, outward) = (frame.place_of(hook), frame.from_axis(hook))
   aside = if place.ahead > 0 { frame.forward } else { -frame.forward }
   away = if place.above < 0 { outward.normalize_or_zero() } else { aside }
-  var limit = Limit { gap: outward.dot(away) - loop_clearance, push: frame.zero, turn: frame.zero }
+  var limit = Limit {
+    gap: outward.dot(away) - barred_clearance,
+    push: frame.zero,
+    turn: frame.zero,
+  }
+
   pull(edit limit, seat, hook, away)
   limit
 }

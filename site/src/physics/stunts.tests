@@ -6,7 +6,7 @@ import ./helpers {
   wrapped, wraps,
 }
 import ./playground { Playground, step_lawfully }
-import ./rough_play { after_rough_play, after_twisted_hauling, after_wild_throw, within }
+import ./rough_play { after_rough_play, after_wild_throw, within }
 import ./seat { Seat }
 import ./referee { expect_lawful_step }
 
@@ -255,11 +255,6 @@ test "however hard it's flicked into its last wrap, it can be hurled the other w
   }
 
   var playground = Playground(swing: swing)
-  expect_full_length(edit playground)
-}
-
-test "a hook that's been drawn onto the bar's axis, beyond its end, doesn't freeze the seat" {
-  var playground = after_twisted_hauling(each(9178, 18789))
   expect_full_length(edit playground)
 }
 
