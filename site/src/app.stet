@@ -7,6 +7,7 @@ import ./keeper
 import ./last_throw { LastThrow }
 import ./physics/playground { Playground }
 import ./physics/resting
+import ./play
 import ./progress
 import ./rules/book { Book }
 import ./rules/winding { Winding }
@@ -22,6 +23,13 @@ claim never uses game.start_over except [sign.Sign]
 claim never uses Winding.resumed except [resting.hang]
 claim never uses resting.hang except [keeper.load]
 claim never uses keeper.load except [game.first_opening]
+
+// The page plays only through play.stet, which does the saving.
+claim never uses game.catch_seat except [play.catch_seat]
+claim never uses game.throw_seat except [play.throw_seat]
+claim never uses game.drop_seat except [play.drop_seat]
+claim never uses game.perform except [play.perform]
+claim never uses game.start_over except [play.start_over]
 
 // Only these two write to the browser's storage, and each claims which keys are its own.
 claim never uses Storage.set except [progress.save, keeper.write]

@@ -5,7 +5,7 @@ import widgets/shortcuts
 import ./game
 import ./grab { Grip }
 import ./physics/stunts { Stunt }
-import ./progress
+import ./play
 import ./screen
 import ./sound
 
@@ -35,17 +35,12 @@ fn turning_by(pixels: F64) -> Motion { Motion { x: 0.0, y: 0.0, dx: pixels } }
 
 fn zooming_by(factor: F64) -> Motion { Motion { x: 0.0, y: 0.0, scale: factor } }
 
-fn perform(stunt: Stunt) {
-  progress.retry_save()
-  game.perform(stunt)
-}
-
 // A key that's held down would start its stunt over and over, and never finish it.
 pub fn press_key(event: KeyEvent) {
   if event.repeat { return }
   match @listener.press(event, @commands) {
     some(:grip(grip)) => game.choose_grip(grip)
-    some(:stunt(stunt)) => perform(stunt)
+    some(:stunt(stunt)) => play.perform(stunt)
     some(:look(motion)) => screen.look_around(motion)
     none => return
   }
@@ -82,7 +77,7 @@ pub view Controls() {
         <button
           aria-label={stunt.label}
           class.running={@performing == stunt}
-          on.click={perform(stunt)}
+          on.click={play.perform(stunt)}
         >
           {stunt.label}<kbd>{stunt.shortcut.upper_ascii()}</kbd>
         </button>

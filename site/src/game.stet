@@ -1,4 +1,5 @@
-// The page's state, and what can be done to it.
+// The page's state, and what can be done to it. The player's moves come through play.stet, which
+// saves them.
 import ./grab { Grab, Grip }
 import ./keeper
 import ./kept { Opening }
@@ -9,7 +10,6 @@ import ./physics/stunts { Stunt }
 import ./physics/swing { is_unmoved }
 import ./picture/camera { Lens, Pixel }
 import ./picture/trail { Trail }
-import ./progress
 
 var opening = first_opening()
 
@@ -65,9 +65,6 @@ pub fn start_over() {
   @monitor = Monitor()
   @trail = Trail()
   @grab = none
-  progress.clear_news()
-  progress.retry_save()
-  keeper.keep(@playground, @monitor)
 }
 
 pub fn choose_grip(chosen: Grip) {
@@ -83,7 +80,6 @@ pub fn catch_seat(lens: Lens, pointer: Pixel) {
   @playground.hold(caught.hand())
   @grab = caught
   @has_played = true
-  keeper.keep(@playground, @monitor)
 }
 
 pub fn move_hand(lens: Lens, pointer: Pixel, is_sideways: Bool) {
@@ -95,24 +91,22 @@ pub fn move_hand(lens: Lens, pointer: Pixel, is_sideways: Bool) {
   }
 }
 
-// `speed` is the pointer's, in pixels a second.
-pub fn throw_seat(lens: Lens, speed: Pixel) {
+// This and `drop_seat` return whether the pointer had hold of the seat.
+pub fn throw_seat(lens: Lens, speed: Pixel) -> Bool {
   claim is_unmoved(old @playground.swing, @playground.swing)
 
-  held = @grab else return
+  held = @grab else return false
   @playground.let_go(held.throw_velocity(@playground.swing, lens, speed))
   @grab = none
-  progress.begin_throw()
-  keeper.keep(@playground, @monitor)
+  true
 }
 
-pub fn drop_seat() {
+pub fn drop_seat() -> Bool {
   claim is_unmoved(old @playground.swing, @playground.swing)
 
-  if @grab.take() is none { return }
+  if @grab.take() is none { return false }
   @playground.let_go(none)
-  progress.begin_throw()
-  keeper.keep(@playground, @monitor)
+  true
 }
 
 pub fn perform(stunt: Stunt) {
@@ -122,6 +116,4 @@ pub fn perform(stunt: Stunt) {
   @grab = none
   @playground.perform(stunt)
   @has_played = true
-  progress.clear_news()
-  keeper.keep(@playground, @monitor)
 }

@@ -54,10 +54,12 @@ pub fn keep_up(playground: Playground, monitor: Monitor) {
   if read() == before.stored { keep(playground, monitor) } else { @latest = none }
 }
 
-// Lends the swing's room to something that matters more. It's put back if it still fits.
-pub fn give_way_to(save: fn()) {
-  swing = read() else return
+// Lends the swing's room to a save that matters more, and returns whether that then succeeded. The
+// swing is put back if it still fits.
+pub fn give_way_to(save: fn() -> Bool) -> Bool {
+  swing = read() else return false
   write(none)
-  save()
+  is_saved = save()
   write(swing)
+  is_saved
 }

@@ -1,6 +1,7 @@
 // The sign that lists the playground's rules, each of which is crossed out when it's broken.
 import ./game
 import ./monitor { Rule }
+import ./play
 
 pub view Sign() {
   <section class="sign">
@@ -18,7 +19,7 @@ pub view Sign() {
     </ol>
     <footer>
       <p>"{game.monitor.broken.size} of {Rule.all.size} broken"</p>
-      <button class="small ghost" on.click={game.start_over()}>"Start over"</button>
+      <button class="small ghost" on.click={play.start_over()}>"Start over"</button>
     </footer>
   </section>
 }

@@ -4,7 +4,7 @@ import vectors { vec2 }
 import extra/gestures
 import ./game
 import ./grab
-import ./progress
+import ./play
 import ./screen { animate, keep_park_painted, look_around }
 
 var is_hovering = false
@@ -23,9 +23,7 @@ fn press(event: PointerEvent) {
     return
   }
 
-  // A tab that was frozen may not have heard that the dares were forgotten.
-  progress.share()
-  game.catch_seat(screen.camera.lens(), vec2(event.x, event.y))
+  play.catch_seat(screen.camera.lens(), vec2(event.x, event.y))
   @holder = event.id
   @flick = gestures.Flick.new()
 }
@@ -47,21 +45,21 @@ fn lift(event: PointerEvent) {
   @pointers.lift(event)
   if event.id != @holder { return }
   match @flick.speed(event.time_stamp) {
-    some((across, down)) => game.throw_seat(screen.camera.lens(), vec2(across, down) * 1000.0)
-    none => game.drop_seat()
+    some((across, down)) => play.throw_seat(screen.camera.lens(), vec2(across, down) * 1000.0)
+    none => play.drop_seat()
   }
 }
 
 fn cancel(event: PointerEvent) {
   @pointers.cancel(event)
-  if event.id == @holder { game.drop_seat() }
+  if event.id == @holder { play.drop_seat() }
 }
 
 // A button that's let go in another window is never reported.
 task drop_on_leaving {
   loop {
     await Window.wait_for(["blur"])
-    game.drop_seat()
+    play.drop_seat()
     @pointers = gestures.Pointers.new()
   }
 }
