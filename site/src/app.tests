@@ -1,50 +1,10 @@
-import test_tabs { BrowserTab, css, open_tab, wait }
-import vectors { vec3 }
-import ./picture/camera { Camera, Pixel }
+import test_tabs { BrowserTab, css, wait }
+import ./helpers {
+  carry_to, catch_resting_seat, counts, open_playground, open_still, pixel_of, point_to,
+  resting_height, shows_seat_at,
+}
 
 with test_tabs
-
-// The middle of the seat at rest: a 255 cm bar, less 6 cm of bolt, 180 of chain and 15 of yoke.
-const resting_height = 0.543
-
-pub fn open_playground() -> BrowserTab {
-  tab = open_tab("/")
-  tab.set_frame_rate(12)
-  wait(200ms)
-  tab
-}
-
-// Where a point of the playground is on the stage. How far the camera has moved in is read from
-// the size of the park.
-pub fn pixel_of(tab: BrowserTab, x: F64, y: F64, z: F64, zoom: F64 = 1.0) -> Pixel {
-  stage = tab.bounding_box(css(".stage"))
-  closeness = tab.bounding_box(css(".park")).width / stage.width
-  Camera { width: stage.width, height: stage.height, zoom, closeness }.lens().project(vec3(x, y, z))
-}
-
-pub fn shows_seat_at(tab: BrowserTab, x: F64, y: F64, z: F64, zoom: F64 = 1.0) -> Bool {
-  pixel = pixel_of(tab, x, y, z, zoom: zoom)
-  color = tab.color_at(css(".swing"), pixel.x, pixel.y)
-  color.a == 255 and color.r > 140 and color.g < 110 and color.b < 110
-}
-
-pub fn point_to(tab: BrowserTab, x: F64, y: F64, z: F64) {
-  pixel = pixel_of(tab, x, y, z)
-  tab.point_at(css(".stage"), pixel.x, pixel.y)
-}
-
-pub fn catch_resting_seat(tab: BrowserTab) {
-  point_to(tab, 0.0, resting_height, 0.0)
-  tab.pointer_down()
-}
-
-// The camera backs off as the seat is raised, so this corrects its aim, as a person would.
-pub fn carry_to(tab: BrowserTab, x: F64, y: F64, z: F64) {
-  for _ in 0..3 {
-    point_to(tab, x, y, z)
-    wait(500ms)
-  }
-}
 
 // Catches the seat and holds it out in front, 1.5 m up.
 fn hold_seat_up(tab: BrowserTab) {
@@ -91,9 +51,7 @@ test "a stunt's key takes the seat out of the pointer's hand" {
 }
 
 test "a second finger doesn't steal the seat, and a touch that's interrupted drops it" {
-  tab = open_playground()
-  tab.set_reduced_motion(true)
-  wait(200ms)
+  tab = open_still()
   (start, lifted) = (pixel_of(tab, 0.0, resting_height, 0.0), pixel_of(tab, 0.0, 1.5, -1.0))
   tab.finger_down(css(".stage"), start.x, start.y)
   tab.finger_move(css(".stage"), lifted.x, lifted.y)
@@ -108,9 +66,7 @@ test "a second finger doesn't steal the seat, and a touch that's interrupted dro
 }
 
 test "dragging the background turns the view, and leaves the seat alone" {
-  tab = open_playground()
-  tab.set_reduced_motion(true)
-  wait(200ms)
+  tab = open_still()
   roof = pixel_of(tab, -2.75, 3.2, 0.0)
   before = tab.color_at(css(".park"), roof.x, roof.y)
   tab.point_at(css(".stage"), 700.0, 120.0)
@@ -228,7 +184,7 @@ test "a key that's held down doesn't keep restarting its stunt" {
     tab.key_repeat("h")
   }
 
-  expect tab.texts(css(".count strong")) == ["+1", "+1"]
+  expect counts(tab) == ["+1", "+1"]
 }
 
 test "clicking and typing at random breaks nothing" {

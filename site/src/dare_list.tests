@@ -1,43 +1,7 @@
-import test_tabs { BrowserTab, css, wait }
-import ./app { open_playground, pixel_of }
-import ./last_throw { figures }
+import test_tabs { css, wait }
+import ./helpers { bests, done, figures, news, open_playground, open_still, snap, throw_afresh }
 
 with test_tabs
-
-pub fn done(tab: BrowserTab) -> List<Text> { tab.texts(css(".done b")) }
-
-pub fn bests(tab: BrowserTab) -> List<Text> { tab.texts(css(".best")) }
-
-pub fn news(tab: BrowserTab) -> List<Text> { tab.texts(css("[aria-live] > span")) }
-
-// Throws the seat level from here, at this speed. The flick is one jump of the pointer, so that the
-// seat leaves from just where it hangs. A Flick takes a jump after 30 ms at half its speed, and
-// past 7 m/s the pointer has to gain twice as much speed as the seat does.
-pub fn snap(tab: BrowserTab, speed: F64, x: F64 = 0.0, y: F64 = 0.543, z: F64 = 0.0) {
-  pointer_speed = speed.sign() * max(speed.abs(), 2.0 * speed.abs() - 7.0)
-  start = pixel_of(tab, x, y, z)
-  end = start + (pixel_of(tab, x, y, z - pointer_speed * 0.001) - start) * 60.0
-  tab.point_at(css(".stage"), start.x - 0.01, start.y)
-  tab.pointer_down()
-  tab.point_at(css(".stage"), start.x, start.y)
-  wait(30ms)
-  tab.point_at(css(".stage"), end.x, end.y)
-  tab.pointer_up()
-}
-
-// With less motion the camera stays put, so a flick's speed doesn't depend on when it's made.
-pub fn open_still() -> BrowserTab {
-  tab = open_playground()
-  tab.set_reduced_motion(true)
-  wait(200ms)
-  tab
-}
-
-pub fn throw_afresh(tab: BrowserTab, speed: F64) {
-  tab.click("Start over")
-  snap(tab, speed)
-  wait(3s)
-}
 
 test "all eight dares are listed, and none is done at first" {
   tab = open_playground()

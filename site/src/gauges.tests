@@ -1,9 +1,10 @@
 import test_tabs { BrowserTab, becomes_true, css, wait }
-import ./app { carry_to, catch_resting_seat, open_playground, pixel_of, point_to, shows_seat_at }
+import ./helpers {
+  carry_to, catch_resting_seat, crossed_out, flick, open_playground, pixel_of, point_to,
+  resting_height, shows_seat_at, unwind, wraps,
+}
 
 with test_tabs
-
-pub fn wraps(tab: BrowserTab) -> List<Text> { tab.texts(css(".count p")) }
 
 // Hanging, wrapped and twisted, for the left chain and then the right.
 fn lengths(tab: BrowserTab) -> List<Text> { tab.texts(css(".chain dd")) }
@@ -26,17 +27,6 @@ fn drag_round(tab: BrowserTab, from: Int, to: Int) {
 
   end = F64(to).to_radians()
   carry_to(tab, 0.0, 2.55 - end.cos(), -end.sin())
-}
-
-// Sweeps the pointer forward from the resting seat at this many meters a second, and lets go.
-pub fn flick(tab: BrowserTab, speed: F64) {
-  catch_resting_seat(tab)
-  for step in 1..=6 {
-    wait(16ms)
-    point_to(tab, 0.0, 0.543, -speed * 0.016 * F64(step))
-  }
-
-  tab.pointer_up()
 }
 
 test "at first both chains hang in full" {
@@ -86,10 +76,9 @@ test "a crooked hurl wraps only the left chain, and Unwind gives it all back" {
   wait(4s)
   expect wraps(tab) == ["+1 wrap", "0 wraps"]
   expect lengths(tab)[1] != "0 cm" and lengths(tab)[4] == "0 cm"
-  tab.click("Unwind")
-  expect becomes_true(15s, () => tab.count(css(".running")) == 0)
+  unwind(tab)
   expect wraps(tab) == ["0 wraps", "0 wraps"] and lengths(tab) == full_length
-  expect shows_seat_at(tab, 0.0, 0.543, 0.0)
+  expect shows_seat_at(tab, 0.0, resting_height, 0.0)
 }
 
 test "the throw buttons work on a wrapped swing" {
@@ -115,7 +104,7 @@ test "stirring twists the chains and lifts the seat, which then spins back past 
   set_time_limit(120s)
   tab = open_playground()
   tab.click("Twist")
-  (low, high) = (pixel_of(tab, 0.0, 0.543, 0.0), pixel_of(tab, 0.0, 0.833, 0.0))
+  (low, high) = (pixel_of(tab, 0.0, resting_height, 0.0), pixel_of(tab, 0.0, 0.833, 0.0))
   tab.point_at(css(".stage"), low.x + 60.0, low.y)
   tab.pointer_down()
   for degrees in 0..=1260 by 60 {
@@ -150,5 +139,5 @@ test "the Shove grip sends the seat sideways and turns it" {
   expect shows_seat_at(tab, 0.6, 1.0, -0.64) and twist(tab) != "None"
   tab.pointer_up()
   wait(300ms)
-  expect tab.texts(css("s")) == ["No swinging crooked"]
+  expect crossed_out(tab) == ["No swinging crooked"]
 }

@@ -1,37 +1,12 @@
-import test_tabs { BrowserTab, becomes_true, css, open_blank_tab, wait }
-import ./app { carry_to, catch_resting_seat, shows_seat_at }
-import ./dare_list { done, news, open_still, snap }
+import test_tabs { BrowserTab, becomes_true, css, wait }
+import ./helpers {
+  carry_to, catch_resting_seat, clean_sign, counts, crossed_out, done, fairness, figures, forget_in,
+  hanging, news, only_backward, open_playground, open_still, reload, says_unsaved, shows_seat_at,
+  sign, snap, throw, unwind,
+}
 import ./kept { kept_text }
-import ./last_throw { fairness, figures }
-import ./progress { forget_in, only_backward, reload }
 
 with test_tabs
-
-fn counts(tab: BrowserTab) -> List<Text> { tab.texts(css(".count strong")) }
-
-fn hanging(tab: BrowserTab) -> List<Text> { tab.texts(css(".hanging dd")) }
-
-fn crossed_out(tab: BrowserTab) -> List<Text> { tab.texts(css("s")) }
-
-// The rules that are crossed out, and the monitor's remark.
-fn sign(tab: BrowserTab) -> List<Text> { crossed_out(tab) + tab.texts(css("header p")) }
-
-const clean_sign: List<Text> = ["Nobody’s watching. Go on."]
-
-fn throw(tab: BrowserTab, speed: F64) {
-  snap(tab, speed)
-  wait(4s)
-}
-
-fn open_with(swing: Str) -> BrowserTab {
-  tab = open_blank_tab()
-  tab.store(:local, "swing", swing)
-  tab.visit("/")
-  tab.set_frame_rate(12)
-  tab.set_reduced_motion(true)
-  wait(200ms)
-  tab
-}
 
 // Two wraps lift the seat to 123 cm. It hangs under the coils, which have crept 9.6 cm toward the
 // tower, and leave the bar 5.7 cm behind its axis.
@@ -73,20 +48,18 @@ test "one wrapped chain comes back in a new tab, and Unwind gives all of its len
   tab = open_still()
   expect counts(tab) == ["+1", "0"] and hanging(tab) == ["153 cm", "180 cm"]
   expect not crossed_out(tab).has("Do not unwind it yourself")
-  tab.click("Unwind")
-  expect becomes_true(15s, () => tab.count(css(".running")) == 0)
+  unwind(tab)
   expect hanging(tab) == ["180 cm", "180 cm"] and crossed_out(tab).has("Do not unwind it yourself")
 }
 
 test "Unwind frees a swing that was hurled from seven wraps apart and then reloaded" {
   set_time_limit(180s)
-  tab = open_with(kept_text(2, -5, `"over","out_of_reach"`))
+  tab = open_still(swing: kept_text(2, -5, `"over","out_of_reach"`))
   tab.click("Hurl")
   wait(10s)
   reload(tab)
   expect counts(tab) == ["+4", "−4"] and fairness(tab).starts_with("The swing is helped")
-  tab.click("Unwind")
-  expect becomes_true(60s, () => tab.count(css(".running")) == 0)
+  unwind(tab, within: 60s)
   expect counts(tab) == ["0", "0"] and hanging(tab) == ["180 cm", "180 cm"] and fairness(tab) == ""
 }
 
@@ -112,7 +85,7 @@ test "a kept swing that's nonsense or has 40 wraps gives a new one, and costs no
   first.close()
   forty = sound.replace(`"left":1,"right":1`, `"left":40,"right":40`)
   expect forty != sound
-  tab = open_with(each<Text>("\{oops", forty))
+  tab = open_still(swing: each<Text>("\{oops", forty))
   expect counts(tab) == ["0", "0"] and sign(tab) == clean_sign and done(tab) == ["Over"]
   throw(tab, -11.0)
   reload(tab)
@@ -122,7 +95,7 @@ test "a kept swing that's nonsense or has 40 wraps gives a new one, and costs no
 // A browser has room for 5,242,880 characters in all.
 test "a damaged swing that fills the browser's storage gives way to the dares" {
   set_time_limit(120s)
-  tab = open_with("?".repeat(5_242_870))
+  tab = open_still(swing: "?".repeat(5_242_870))
   throw(tab, 11.0)
   reload(tab)
   expect counts(tab) == ["+1", "+1"] and done(tab) == ["Over"]
@@ -135,8 +108,6 @@ fn fill_until(tab: BrowserTab, free: Int) -> Text {
   tab.store(:local, "other", filler)
   filler
 }
-
-fn says_unsaved(tab: BrowserTab) -> Bool { tab.has_text(css(".dares"), "couldn’t save") }
 
 test "a dare is saved when there's room for it or for the swing, but not for both" {
   set_time_limit(120s)
@@ -152,8 +123,7 @@ test "a swing that was kept before the storage filled up gives way to a dare" {
   tab = open_still()
   tab.click("Hurl")
   wait(3s)
-  tab.click("Unwind")
-  expect becomes_true(15s, () => tab.count(css(".running")) == 0)
+  unwind(tab)
   _ = fill_until(tab, 0)
   throw(tab, 11.0)
   reload(tab)
@@ -195,9 +165,7 @@ test "the dares are saved just when they'd fit alone, and the swing goes only if
 }
 
 test "dares from before swings were kept are still there" {
-  tab = open_blank_tab()
-  tab.store(:local, "dares", `{"edition":2,"feats":{"bests":[["over",0],["dizzy",174]]}}`)
-  tab.visit("/")
+  tab = open_playground(dares: `{"edition":2,"feats":{"bests":[["over",0],["dizzy",174]]}}`)
   expect done(tab) == ["Over", "Dizzy"] and counts(tab) == ["0", "0"]
 }
 
@@ -224,8 +192,7 @@ test "a reload ends a stunt and takes out its twist, but the swing is still help
   expect fairness(tab).starts_with("The swing is helped")
   throw(tab, 11.0)
   expect counts(tab) == ["+1", "+1"] and done(tab) == []
-  tab.click("Unwind")
-  expect becomes_true(15s, () => tab.count(css(".running")) == 0)
+  unwind(tab)
   reload(tab)
   expect fairness(tab) == ""
 }
@@ -233,7 +200,7 @@ test "a reload ends a stunt and takes out its twist, but the swing is still help
 // These were left with one chain just over, and with the wraps taken off a twisted swing.
 test "the monitor doesn't notice how the swing has come back until it's played with" {
   (wraps, rule) = each((1, "Especially not just one chain"), (0, "Do not unwind it yourself"))
-  tab = open_with(kept_text(wraps, 0, `"over"`))
+  tab = open_still(swing: kept_text(wraps, 0, `"over"`))
   wait(1s)
   expect sign(tab) == ["No throwing it over the bar", "“Who did that?”"]
   tab.click("Push")

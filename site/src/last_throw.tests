@@ -1,13 +1,9 @@
-import test_tabs { BrowserTab, becomes_true, css, wait }
-import ./app { carry_to, catch_resting_seat, open_playground, point_to }
-import ./gauges { flick }
+import test_tabs { becomes_true, css, wait }
+import ./helpers {
+  carry_to, catch_resting_seat, fairness, figures, flick, open_playground, point_to,
+}
 
 with test_tabs
-
-// The speed, the highest point, the left and right changes, and the fastest spin.
-pub fn figures(tab: BrowserTab) -> List<Text> { tab.texts(css(".report dd")) }
-
-pub fn fairness(tab: BrowserTab) -> Text { tab.texts(css(".fairness")).join("") }
 
 test "a button's throw is reported as helped, until Unwind has finished and until Start over" {
   set_time_limit(120s)

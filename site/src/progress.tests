@@ -1,22 +1,10 @@
-import test_tabs { BrowserTab, becomes_true, css, open_blank_tab, wait }
-import ./dare_list { bests, done, news, open_still, snap, throw_afresh }
-import ./gauges { wraps }
-import ./last_throw { figures }
+import test_tabs { becomes_true, wait }
+import ./helpers {
+  bests, crossed_out, done, figures, forget_in, news, only_backward, open_still, reload,
+  says_unsaved, snap, throw_afresh, wraps,
+}
 
 with test_tabs
-
-pub fn reload(tab: BrowserTab) {
-  tab.reload()
-  tab.set_frame_rate(12)
-  wait(200ms)
-}
-
-pub fn forget_in(tab: BrowserTab, answer: Str = "Forget them") {
-  tab.click("Forget my dares")
-  tab.click(answer)
-}
-
-pub const only_backward = `{"edition":0,"feats":{"bests":[["backward",0]]}}`
 
 test "two tabs keep each other's dares through a reload, until they're forgotten" {
   set_time_limit(120s)
@@ -24,12 +12,12 @@ test "two tabs keep each other's dares through a reload, until they're forgotten
   throw_afresh(first, 11.0)
   throw_afresh(second, -11.0)
   expect news(first) == ["Dare done: Over"] and news(second) == ["Dare done: Backward"]
-  last_sign = second.texts(css("s"))
+  last_sign = crossed_out(second)
   for tab in [first, second] {
     expect done(tab) == ["Over", "Backward"]
     reload(tab)
     expect done(tab) == ["Over", "Backward"] and tab.is_visible("2 of 8 done")
-    expect wraps(tab) == ["−1 wrap", "−1 wrap"] and tab.texts(css("s")) == last_sign
+    expect wraps(tab) == ["−1 wrap", "−1 wrap"] and crossed_out(tab) == last_sign
     expect figures(tab) == [] and news(tab) == []
   }
 
@@ -117,10 +105,10 @@ test "the page plays on if the browser can't save, and saves once it can" {
   tab = open_still()
   tab.set_storage_full(true)
   throw_afresh(tab, 11.0)
-  expect done(tab) == ["Over"] and tab.has_text(css(".dares"), "couldn’t save")
+  expect done(tab) == ["Over"] and says_unsaved(tab)
   tab.set_storage_full(false)
   throw_afresh(tab, -11.0)
-  expect not tab.has_text(css(".dares"), "couldn’t save")
+  expect not says_unsaved(tab)
   reload(tab)
   expect done(tab) == ["Over", "Backward"]
 }
@@ -133,20 +121,15 @@ test "a tab that has failed to save its dares saves them after another tab has s
   tab.set_storage_full(false)
   tab.store(:local, "dares", only_backward)
   wait(200ms)
-  expect not tab.has_text(css(".dares"), "couldn’t save")
+  expect not says_unsaved(tab)
   reload(tab)
   expect done(tab) == ["Over", "Backward"]
 }
 
 test "the page plays and saves if what was saved can't be read" {
   set_time_limit(120s)
-  tab = open_blank_tab()
   damaged = each("\{oops", "[]", `{"feats":{"bests":[["dizzy","fast"]]}}`)
-  tab.store(:local, "dares", damaged)
-  tab.visit("/")
-  tab.set_frame_rate(12)
-  tab.set_reduced_motion(true)
-  wait(200ms)
+  tab = open_still(dares: damaged)
   expect tab.is_visible("0 of 8 done")
   throw_afresh(tab, 11.0)
   reload(tab)

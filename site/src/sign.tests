@@ -1,6 +1,7 @@
-import test_tabs { becomes_true, css, wait }
-import ./app { carry_to, catch_resting_seat, open_playground, point_to, shows_seat_at }
-import ./gauges { wraps }
+import test_tabs { becomes_true, wait }
+import ./helpers {
+  carry_to, crossed_out, hanging, open_playground, point_to, resting_height, shows_seat_at, wraps,
+}
 
 with test_tabs
 
@@ -11,7 +12,7 @@ test "a weak throw crosses out two rules, and doing it again crosses out no more
   for _ in 0..2 {
     tab.press("t")
     wait(3s)
-    expect tab.texts(css("s")) == ["No going higher than the bar", "No slack chains or crashing"]
+    expect crossed_out(tab) == ["No going higher than the bar", "No slack chains or crashing"]
     expect tab.is_visible("2 of 9 broken") and tab.is_visible("“I heard that.”")
   }
 }
@@ -25,7 +26,7 @@ test "starting over in the middle of a stunt gives a fresh swing and a clean sig
   tab.click("Start over")
   wait(1500ms)
   expect wraps(tab) == ["0 wraps", "0 wraps"] and tab.is_visible("0 of 9 broken")
-  expect shows_seat_at(tab, 0.0, 0.543, 0.0)
+  expect shows_seat_at(tab, 0.0, resting_height, 0.0)
 }
 
 // One wrap lifts the seat to 87 cm, and it's caught as it swings through there.
@@ -43,6 +44,6 @@ test "sliding a wrapped seat out past the bar's end and up doesn't count as unwi
     expect wraps(tab) == ["+1 wrap", "+1 wrap"]
   }
 
-  expect tab.texts(css(".hanging dd")) == ["153 cm", "153 cm"]
-  expect not tab.texts(css("s")).has("Do not unwind it yourself")
+  expect hanging(tab) == ["153 cm", "153 cm"]
+  expect not crossed_out(tab).has("Do not unwind it yourself")
 }

@@ -1,10 +1,9 @@
 // Each dare is done here with ordinary gestures: by a mouse on a desktop, and by one finger on a
 // phone. No key is pressed, and the camera moves as it usually does.
 import math { tau }
-import test_tabs { BrowserTab, becomes_true, css, open_blank_tab, wait }
+import test_tabs { BrowserTab, becomes_true, css, wait }
 import vectors { vec2 }
-import ./app { pixel_of, shows_seat_at }
-import ./dare_list { bests, done, news }
+import ./helpers { bests, done, news, open_playground, pixel_of, resting_height, shows_seat_at }
 import ./picture/camera { Pixel }
 
 with test_tabs
@@ -12,16 +11,7 @@ with test_tabs
 data Player { tab: BrowserTab, has_finger: Bool }
 
 fn Player.new(has_finger: Bool) -> Player {
-  tab = open_blank_tab()
-  if has_finger {
-    tab.add_touch_screen()
-    tab.resize(390, 800)
-  }
-
-  tab.visit("/")
-  tab.set_frame_rate(12)
-  wait(200ms)
-  Player { tab, has_finger }
+  Player { tab: open_playground(is_phone: has_finger), has_finger }
 }
 
 fn Player.press(self, at: Pixel) {
@@ -57,7 +47,7 @@ fn Player.sweep(self, from: Pixel, distance: F64) {
 }
 
 fn Player.flick(self, distance: F64) {
-  seat = pixel_of(@tab, 0.0, 0.543, 0.0)
+  seat = pixel_of(@tab, 0.0, resting_height, 0.0)
   @press(seat)
   @sweep(seat, distance)
 }
@@ -98,7 +88,7 @@ test "stirring it right up is Dizzy, which is announced once though the spin goe
   tab = player.tab
   tab.click("Twist")
   center = pixel_of(tab, 0.0, 0.75, 0.0)
-  player.press(pixel_of(tab, 0.0, 0.543, 0.0))
+  player.press(pixel_of(tab, 0.0, resting_height, 0.0))
   for quarter in 0..=44 {
     angle = F64(quarter) * tau / 4.0
     player.move(center + vec2(angle.cos(), angle.sin()) * 150.0)
