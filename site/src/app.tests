@@ -1,7 +1,7 @@
 import test_tabs { BrowserTab, css, wait }
 import ./helpers {
-  carry_to, catch_resting_seat, counts, open_playground, open_still, pixel_of, point_to,
-  resting_height, shows_seat_at,
+  carry_to, catch_resting_seat, counts, crossed_out, figures, hanging, open_playground, open_still,
+  pixel_of, point_to, resting_height, shows_seat_at, unwind,
 }
 
 with test_tabs
@@ -11,6 +11,20 @@ fn hold_seat_up(tab: BrowserTab) {
   catch_resting_seat(tab)
   carry_to(tab, 0.0, 1.5, -1.0)
   expect shows_seat_at(tab, 0.0, 1.5, -1.0)
+}
+
+test "the example in README.md runs as it's shown" {
+  set_time_limit(180s)
+  tab = open_playground()
+  tab.click("Hurl")
+  wait(3s)
+  expect figures(tab)[..4] == ["10.5 m/s", "182 cm above", "+1", "+1"]
+  expect crossed_out(tab).size == 3
+  wait(1m)
+  expect hanging(tab) == ["153 cm", "153 cm"]
+  unwind(tab)
+  expect hanging(tab) == ["180 cm", "180 cm"]
+  expect crossed_out(tab).size == 4 and crossed_out(tab).has("Do not unwind it yourself")
 }
 
 test "the seat hangs in a park, with a blue sky above and sand below" {

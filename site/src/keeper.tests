@@ -63,6 +63,14 @@ test "Unwind frees a swing that was hurled from seven wraps apart and then reloa
   expect counts(tab) == ["0", "0"] and hanging(tab) == ["180 cm", "180 cm"] and fairness(tab) == ""
 }
 
+test "a swing that's nine wraps apart comes back, and one that's ten apart opens as a new one" {
+  nine = open_playground(swing: kept_text(5, -4, `"over","out_of_reach"`))
+  expect counts(nine) == ["+5", "−4"] and hanging(nine) == ["12 cm", "45 cm"]
+  ten = open_playground(swing: kept_text(5, -5, `"over","out_of_reach"`))
+  expect counts(ten) == ["0", "0"] and hanging(ten) == ["180 cm", "180 cm"]
+  expect sign(ten) == clean_sign
+}
+
 test "forgetting the dares leaves the swing and the sign, and Start over's new swing is kept" {
   set_time_limit(120s)
   tab = open_still()

@@ -135,3 +135,15 @@ test "the page plays and saves if what was saved can't be read" {
   reload(tab)
   expect done(tab) == ["Over"] and tab.stored(:local, "dares.unread") == damaged
 }
+
+test "dares that can't be read are left where they are until there's one to save" {
+  set_time_limit(120s)
+  tab = open_still(dares: "oops")
+  tab.click("Hurl")
+  wait(3s)
+  expect done(tab) == [] and tab.stored(:local, "dares") == "oops"
+  expect tab.stored(:local, "dares.unread") is none
+  throw_afresh(tab, 11.0)
+  expect done(tab) == ["Over"] and tab.stored(:local, "dares.unread") == "oops"
+  expect tab.stored(:local, "dares") == `{"edition":0,"feats":{"bests":[["over",0]]}}`
+}
