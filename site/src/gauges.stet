@@ -1,5 +1,4 @@
 // Shows each chain's count of wraps, where its length has gone, and the twist.
-import math { tau }
 import ./game
 import ./rules/chains { Lengths, Side }
 import ./rules/winding { full_turn }
@@ -34,7 +33,7 @@ pub view Gauges() {
     <dl class="spin">
       <div><dt>"Twist"</dt><dd>{describe_twist(@swing.chains.twist.angle())}</dd></div>
       <div>
-        <dt>"Spin"</dt><dd>"{(@swing.twist_speed().abs() * 60.0 / tau).to_fixed(0)} rpm"</dd>
+        <dt>"Spin"</dt><dd>"{@swing.rpm().to_fixed(0)} rpm"</dd>
       </div>
     </dl>
   </section>

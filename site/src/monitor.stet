@@ -1,6 +1,5 @@
 // The playground monitor, who notices each rule on the sign as it's broken.
 import json { Json }
-import math { tau }
 import ./physics/frame
 import ./physics/swing { Impacts, Swing }
 import ./rules/report { Counts }
@@ -19,7 +18,7 @@ pub table Rule | text: Str                       | remark: Str {
 
 pub Rule is Json
 
-const dizzy_speed = 100.0 * tau / 60.0
+const most_allowed_rpm = 100.0
 const crashing_speed = 3.5
 
 // The rules that have been broken, in the order that it happened.
@@ -47,13 +46,13 @@ fn Monitor.sees_broken(self, rule: Rule, swing: Swing, impacts: Impacts, is_held
   (left, right) = (swing.chains.left, swing.chains.right)
 
   // One hook is nearly always over the bar a moment before the other, so some rules wait for both.
-  is_down = left.place.above < 0 and right.place.above < 0
+  is_down = swing.chains.is_below_bar()
   match rule {
     :crooked => not is_held and swing.seat.position.x.abs() > 0.45
     :high => not is_held and swing.seat.position.y > frame.bar_height
     :crash => not is_held and impacts.jerk > crashing_speed
     :twist => swing.chains.twist.turns.abs() >= 2
-    :spin => not is_held and swing.twist_speed().abs() > dizzy_speed
+    :spin => not is_held and swing.rpm() > most_allowed_rpm
     :over => left.turns != 0 or right.turns != 0
     :one_chain => is_down and left.turns != right.turns
     :out_of_reach => max(left.turns.abs(), right.turns.abs()) >= 3

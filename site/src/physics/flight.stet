@@ -1,5 +1,4 @@
 // One throw, from when the seat is let go until it's next taken hold of.
-import math { tau }
 import ../rules/dares { Dare, Feats, is_judged }
 import ../rules/report { Counts, Release, Report }
 import ./frame
@@ -24,7 +23,7 @@ pub fn Flight.new(swing: Swing, is_helped: Bool, is_by_twist_grip: Bool = false)
     release: Release {
       counts: swing.counts(),
       is_helped,
-      is_down: is_down(swing),
+      is_down: swing.chains.is_below_bar(),
       is_near_ground: swing.seat.position.y < 1.0,
       is_by_twist_grip,
     },
@@ -46,7 +45,7 @@ pub fn Flight.follow(edit self, swing: Swing) {
   @report.changes = Counts { left: to.left - from.left, right: to.right - from.right }
   @report.highest = max(@report.highest, height_of(swing))
   @report.fastest_spin = max(@report.fastest_spin, spin_of(swing))
-  if is_down(swing) { @earned.judge(@release, @report) }
+  if swing.chains.is_below_bar() { @earned.judge(@release, @report) }
 }
 
 pub fn Flight.end(edit self) { @has_ended = true }
@@ -64,7 +63,7 @@ pub spec fn Flight.is_released_from(self, swing: Swing) -> Bool {
     and @report.changes == Counts { left: 0, right: 0 }
     and @report.highest == height_of(swing)
     and @report.fastest_spin == spin_of(swing)
-    and @release.is_down == is_down(swing)
+    and @release.is_down == swing.chains.is_below_bar()
     and every dare: Dare { @earned.best(dare) is none }
 }
 
@@ -74,7 +73,7 @@ pub spec fn Flight.has_followed(self, was: Flight, swing: Swing) -> Bool {
     and @report.speed == was.report.speed
     and @report.highest == max(was.report.highest, height_of(swing))
     and @report.fastest_spin == max(was.report.fastest_spin, spin_of(swing))
-  is_credited = if is_down(swing) {
+  is_credited = if swing.chains.is_below_bar() {
     every dare: Dare { is_judged(dare, was.earned, @earned, @release, @report) }
   } else {
     identical(@earned, was.earned)
@@ -89,12 +88,8 @@ pub spec fn is_same_throw(before: Flight?, after: Flight?) -> Bool {
   after is some(now) and identical(now, Flight { ..was, has_ended: now.has_ended })
 }
 
-fn is_down(swing: Swing) -> Bool {
-  swing.chains.left.place.above < 0 and swing.chains.right.place.above < 0
-}
-
 fn height_of(swing: Swing) -> Int { rounded((swing.seat.position.y - frame.bar_height) * 100.0) }
 
-fn spin_of(swing: Swing) -> Int { rounded(swing.twist_speed().abs() * 60.0 / tau) }
+fn spin_of(swing: Swing) -> Int { rounded(swing.rpm()) }
 
 fn rounded(figure: F64) -> Int { figure.round().to_int() else panic("a figure isn't finite") }

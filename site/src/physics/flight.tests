@@ -1,3 +1,4 @@
+import math { tau }
 import vectors { vec3 }
 import ./helpers { after_throw, changes, earned, flight_of, play, report_of, throw_level, wraps }
 import ./playground { Playground }

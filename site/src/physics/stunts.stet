@@ -110,12 +110,11 @@ fn is_turned_round(swing: Swing) -> Bool { radians(swing.chains.twist.angle()).a
 
 // A throw's strength is only right for a seat that starts still and straight, below the bar.
 fn Performance.is_ready_to_throw(self, swing: Swing) -> Bool {
-  is_down = swing.chains.left.place.above < 0 and swing.chains.right.place.above < 0
   is_still = swing.seat.velocity.length() < 0.1 and swing.seat.spin().length() < 0.5
 
   // One that's balanced on end soon tips over, unless it's so near the bar that it has no room to.
   may_tip = swing.seat.rotation.rotate(rightward).x < 0.7 and @seconds < 1.5
-  is_down and is_still and not may_tip and not is_turned_round(swing)
+  swing.chains.is_below_bar() and is_still and not may_tip and not is_turned_round(swing)
 }
 
 fn Performance.draw_back(self, swing: Swing, angle: F64, slant: F64) -> Hand {

@@ -1,5 +1,6 @@
 // The swing's motion, a small step at a time. A step has three parts, each with a file in swing/:
 // the forces act, the move is checked and counted, and a seat whose move is refused is unsnagged.
+import math { tau }
 import ../rules/chains { Chains, Side, to_meters }
 import ../rules/report { Counts }
 import ../rules/winding
@@ -84,6 +85,9 @@ pub fn Swing.orbit_spin(self, rigging: Rigging) -> Vector {
 
 // How fast the chains are twisting, in radians a second.
 pub fn Swing.twist_speed(self) -> F64 { @seat.spin().dot(@rigging().spine) }
+
+// The same in turns a minute, whichever way they're going.
+pub fn Swing.rpm(self) -> F64 { @twist_speed().abs() * 60.0 / tau }
 
 pub fn Swing.step(edit self, is_held: Bool = false) -> Impacts {
   claim is_counted(old self, self)

@@ -53,6 +53,13 @@ pub fn Chains.follow(edit self, side: Side, to: Place, is_past_end: Bool) {
   }
 }
 
+// Whether both hooks are below the bar's axis.
+pub fn Chains.is_below_bar(self) -> Bool {
+  claim result == every side: Side { @winding(side).place.above < 0 }
+
+  @left.place.above < 0 and @right.place.above < 0
+}
+
 pub fn Chains.is_unwound(self) -> Bool {
   @left.turns == 0 and @right.turns == 0 and @twist.turns == 0
 }
