@@ -1,5 +1,4 @@
 // Turns a pointer's moves on the canvas into what a hand does in three dimensions.
-import vectors { vec2 }
 import ./physics/frame { Vector }
 import ./physics/hand { Hand, within_twist_limit }
 import ./physics/swing { Swing }

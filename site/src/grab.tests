@@ -1,5 +1,5 @@
 import math { tau }
-import vectors { vec3 }
+import vectors { vec2, vec3 }
 import ./picture/camera { Camera }
 
 fn seat_pixel() -> Pixel { Camera {}.lens().project(Swing {}.seat.position) }

@@ -4,7 +4,7 @@ import ./monitor { Monitor }
 import ./physics/playground { Playground }
 import ./physics/resting
 import ./physics/swing { Swing }
-import ./rules/report { Counts }
+import ./rules/counts { Counts }
 
 // The seat's place isn't kept, so no damage can leave it somewhere that it can't be played from.
 // `tab` is the one that saved it, which makes two tabs' saves differ even when their swings don't.

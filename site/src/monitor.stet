@@ -2,7 +2,7 @@
 import json { Json }
 import ./physics/frame
 import ./physics/swing { Impacts, Swing }
-import ./rules/report { Counts }
+import ./rules/counts { Counts }
 
 pub table Rule | text: Str                       | remark: Str {
   crooked      | "No swinging crooked"           | "“Straight lines, please!”"

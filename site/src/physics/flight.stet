@@ -1,6 +1,7 @@
 // One throw, from when the seat is let go until it's next taken hold of.
+import ../rules/counts { Counts }
 import ../rules/dares { Dare, Feats, is_judged }
-import ../rules/report { Counts, Release, Report }
+import ../rules/report { Release, Report }
 import ./frame
 import ./swing { Swing }
 

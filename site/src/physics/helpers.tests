@@ -2,8 +2,9 @@
 import math { tau }
 import vectors { vec3 }
 import ../rules/chains { Side }
+import ../rules/counts { Counts }
 import ../rules/dares { Dare }
-import ../rules/report { Counts, Report }
+import ../rules/report { Report }
 import ../rules/winding { place_at }
 import ./flight { Flight }
 import ./frame { Vector }

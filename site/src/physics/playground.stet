@@ -10,7 +10,7 @@ import ./unwind
 
 // After two and a half minutes, drag has left a free swing with a millimeter or two. But the limits
 // near the bar are rough enough to keep a jammed seat rattling, so any seat is then stopped.
-const settling_steps = 72_000
+const steps_until_stopped = 72_000
 
 pub type Playground {
   pub readonly swing: Swing,
@@ -194,8 +194,8 @@ fn Playground.step(edit self) -> Impacts {
   }
 
   if @hand is some(holding) { holding.act(edit @swing) }
-  @idle_steps = if @hand is none { min(@idle_steps + 1, settling_steps) } else { 0 }
-  has_settled = @idle_steps == settling_steps
+  @idle_steps = if @hand is none { min(@idle_steps + 1, steps_until_stopped) } else { 0 }
+  has_settled = @idle_steps == steps_until_stopped
   if has_settled { @swing.seat.stop() }
   impacts = if has_settled { Impacts {} } else { @swing.step(is_held: @hand is not none) }
   if edit @flight is some(thrown) { thrown.follow(@swing) }

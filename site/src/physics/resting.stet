@@ -1,15 +1,15 @@
 // Hangs a swing at rest, with the wraps that it had on an earlier visit.
 import vectors { vec3 }
 import ../rules/chains { Chains, Side, most_wraps, to_meters }
-import ../rules/report { Counts }
 import ../rules/winding { Place, Winding }
 import ./frame
 import ./rigging { top_of }
 import ./seat { Seat, hook_rise }
 import ./swing { Swing }
+import ../rules/counts { Counts }
 
 // Four seconds, which is enough for the most lopsided seat to tip and find its place.
-const settling_steps = 1920
+const steps_to_find_rest = 1920
 
 // The seat starts this far short of its chain's length, in meters. On a last wrap there's only just
 // room for its hook between the bar and the end of the chain.
@@ -51,7 +51,7 @@ fn held_level(counts: Counts) -> Swing {
 // A seat moves fastest at the bottom of a swing. So stopping it whenever it begins to slow brings
 // it to rest in seconds, where drag would take minutes.
 fn settled(take swing: Swing) -> Swing {
-  for _ in 0..settling_steps {
+  for _ in 0..steps_to_find_rest {
     before = swing.seat.kinetic_energy()
     _ = swing.step()
     if swing.seat.kinetic_energy() < before { swing.seat.stop() }

@@ -2,12 +2,12 @@
 // the forces act, the move is checked and counted, and a seat whose move is refused is unsnagged.
 import math { tau }
 import ../rules/chains { Chains, Side, to_meters }
-import ../rules/report { Counts }
 import ../rules/winding
 import ./contacts
 import ./frame { Vector, across, limited }
 import ./rigging { Ends, Rigging, barred_pass_limit, twist_route }
 import ./seat { Limit, Seat, hook_rise }
+import ../rules/counts { Counts }
 
 part swing/forces, swing/counting, swing/snags
 

@@ -1,4 +1,4 @@
-import ./report { Counts }
+import ./counts { Counts }
 
 // A throw by hand from the bottom, which has done nothing yet.
 pub data Thrown {

@@ -1,9 +1,5 @@
 // What's known of a throw, in whole numbers, rounded just as the page shows them.
-import json { Json }
-
-// A number of wraps for each chain.
-pub data Counts { left: Int, right: Int }
-pub Counts is Json
+import ./counts { Counts }
 
 // How a throw began. `is_down` is whether both hooks were below the bar, and `is_near_ground`
 // whether the seat's middle was under 1 m up.
