@@ -1,4 +1,4 @@
-// What the tests of the physics share.
+// What the tests of the physics share. Play that's drawn from a seed is in rough_play.tests.
 import math { tau }
 import vectors { vec3 }
 import ../rules/chains { Side }
@@ -15,6 +15,8 @@ import ./resting
 import ./seat { Seat }
 import ./stunts { Stunt }
 import ./swing { Impacts, Swing, step_seconds }
+
+// Reading a swing or a throw.
 
 pub fn wraps(swing: Swing) -> (Int, Int) { (swing.chains.left.turns, swing.chains.right.turns) }
 
@@ -39,6 +41,8 @@ pub fn changes(playground: Playground) -> (Int, Int) {
 }
 
 pub fn earned(playground: Playground) -> List<Dare> { flight_of(playground).earned.done() }
+
+// Making and moving a bare swing.
 
 fn steps_in(seconds: F64) -> Int { (seconds / step_seconds).to_int_clamped() }
 
@@ -127,6 +131,8 @@ pub fn can_be_kept(left: Int, right: Int) -> Bool { (left - right).abs() < 10 }
 pub fn kept_swing(left: Int, right: Int) -> Swing {
   resting.hang(Counts { left, right }) else panic("it wasn't hung")
 }
+
+// Playing with a playground.
 
 // Lets time pass under the referee, and returns each new pair of counts that showed. What's left
 // over of a step is dropped, unless it's kept for the next wait as the page's clock does. Play is
