@@ -124,7 +124,7 @@ pub fn hung_with(left: Int, right: Int) -> Swing {
   swing
 }
 
-// Of the counts from -5 to +5, only five wraps each way can't be.
+// Any counts from -5 to +5 can be kept, apart from five wraps each way.
 pub fn can_be_kept(left: Int, right: Int) -> Bool { (left - right).abs() < 10 }
 
 // The swing that the page opens with, if one was left with these counts.
